@@ -1,0 +1,2 @@
+# The old queue needs only Python's standard library.
+# files: legacy/callqueue.py

@@ -1,0 +1,34 @@
+// The words that both queues share: contacts, volunteers, and what can come of a call.
+
+pub table Language | title: Str {
+  english          | "English"
+  spanish          | "Spanish"
+  vietnamese       | "Vietnamese"
+}
+
+// A record's position in the contact file. It isn't reused after a merge.
+pub type ContactId = Size
+
+// A record as the old queue keeps it. The phone number is spelled however it was typed.
+pub data Contact {
+  id: ContactId,
+  first_name: Text,
+  last_name: Text,
+  phone: Text,
+  language: Language,
+}
+
+// No two volunteers have the same name.
+pub data Volunteer { name: Text, languages: List<Language> }
+
+pub fn Volunteer.speaks(self, language: Language) -> Bool { @languages.has(language) }
+
+// Its language is the one that the person asked for, which may not be the one on file.
+pub data Callback { due: Moment, language: Language }
+
+pub type Outcome =
+  | talked
+  | no_answer
+  | call_back(Callback)
+  | do_not_call
+  | unfinished  // The volunteer never said what happened.

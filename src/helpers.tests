@@ -1,0 +1,41 @@
+// A few people and volunteers for tests.
+import ./campaign { Callback, Contact, ContactId, Language, Outcome, Volunteer }
+
+pub const ann = Volunteer { name: "Ann", languages: [:english] }
+pub const ben = Volunteer { name: "Ben", languages: [:english] }
+pub const cruz = Volunteer { name: "Cruz", languages: [:english, :spanish] }
+
+// Rosa, Luis and their lodger Tom share a phone. Rosa has a second record, on Kim's phone.
+pub const rosa: ContactId = 0
+pub const luis: ContactId = 1
+pub const tom: ContactId = 2
+pub const kim: ContactId = 3
+pub const rosa_again: ContactId = 4
+pub const omar: ContactId = 5
+
+pub fn street() -> List<Contact> {
+  contacts_of([
+    ("Rosa", "Diaz", "202-555-0100"),
+    ("Luis", "Diaz", "202-555-0100"),
+    ("Tom", "Lee", "(202) 555-0100"),
+    ("Kim", "Park", "202-555-0101"),
+    ("Rosa", "Diaz", "202-555-0101"),
+    ("Omar", "Ali", "202-555-0102"),
+  ])
+}
+
+pub fn contacts_of(rows: [(Str, Str, Str)]) -> List<Contact> {
+  var contacts = List<Contact>()
+  for id, (first_name, last_name, phone) in rows {
+    contacts.push(Contact { id, first_name, last_name, phone, language: :english })
+  }
+
+  contacts
+}
+
+// Returns the moment that's this many minutes after 18:00 on the first day.
+pub fn at(minutes: Int) -> Moment { Moment.epoch() + 18h + 1m * minutes }
+
+pub fn call_back(minutes: Int, language: Language = :english) -> Outcome {
+  :call_back(Callback { due: at(minutes), language })
+}

@@ -1,0 +1,20 @@
+// The older queue, legacy/callqueue.py, which old_queue.py connects to these declarations.
+import glue { LibraryError }
+import ./campaign { Contact, ContactId, Outcome, Volunteer }
+
+pub foreign type OldQueue
+
+pub port Legacy {
+  OldQueue.open(contacts: [Contact]) -> OldQueue fails LibraryError
+
+  // Returns the records that haven't been merged away, in the file's order.
+  OldQueue.contacts(self) readonly -> List<Contact> fails LibraryError
+
+  // Says who it would ring, without starting the call.
+  OldQueue.choose(self, volunteer: Volunteer, now: Moment) readonly -> ContactId? fails LibraryError
+
+  OldQueue.start_call(edit self, volunteer: Str, contact: ContactId, now: Moment) fails LibraryError
+  OldQueue.report(edit self, volunteer: Str, outcome: Outcome, now: Moment) fails LibraryError
+  OldQueue.stop_calling(edit self, contact: ContactId) fails LibraryError
+  OldQueue.merge(edit self, kept: ContactId, dropped: ContactId) fails LibraryError
+}
