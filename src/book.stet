@@ -1,0 +1,166 @@
+// What the new selection knows about the old queue's contacts. It keeps its own account of calls,
+// callbacks and requests not to be called, because the old records lose some of those in a merge.
+//
+// While the old queue's choices are being rung, the book has to record calls that break the rules.
+// So it refuses none of them, and selection.stet is what keeps the new choices within the rules.
+import ./campaign { Callback, Contact, ContactId, Language, Outcome }
+import ./phone { Number }
+
+pub data Record {
+  number: Number,
+  household: Number,  // One of the household's numbers, which stands for them all.
+  filed_language: Language,
+  requested_language: Language? = none,
+  attempts: Int = 0,
+  has_talked: Bool = false,
+  rests_until: Moment? = none,
+
+  // A record that's merged away is never rung. It stays, so that its number is still the
+  // household's.
+  is_merged_away: Bool = false,
+}
+
+pub data Call { volunteer: Text, contact: ContactId }
+pub data Promise { contact: ContactId, callback: Callback }
+
+pub type Book {
+  pub readonly records: List<Record>,
+  pub readonly stopped: Set<Number> = Set(),  // The numbers that asked not to be called.
+  pub readonly calls: List<Call> = [],        // Those that haven't been reported.
+  pub readonly promises: List<Promise> = [],
+}
+  claim every call in @calls { call.contact < @records.size }
+  claim every promise in @promises { promise.contact < @records.size }
+
+  // Everyone on a number is in one household.
+  claim every a in 0..@records.size {
+    every b in 0..@records.size {
+      if @records[a].number == @records[b].number { @records[a].household == @records[b].household }
+    }
+  }
+
+  // Nothing takes back a request not to be called, changes a number or splits a household.
+  claim every method {
+    @records.size == (old @records).size
+      and (every number in old @stopped { @stopped.has(number) })
+      and (every id in 0..@records.size { @records[id].number == (old @records)[id].number })
+      and every a in 0..@records.size {
+        every b in 0..@records.size {
+          if (old self).are_housemates(a, b) { @are_housemates(a, b) }
+        }
+      }
+  }
+
+pub spec fn Book.are_housemates(self, a: Int, b: Int) -> Bool {
+  @records[a].household == @records[b].household
+}
+
+pub spec fn Book.is_stopped(self, contact: Int) -> Bool {
+  any other in 0..@records.size {
+    @are_housemates(contact, other) and @stopped.has(@records[other].number)
+  }
+}
+
+pub spec fn Book.is_on_a_call(self, contact: Int) -> Bool {
+  any call in @calls { @are_housemates(contact, call.contact) }
+}
+
+pub spec fn Book.has_one_volunteer_per_household(self) -> Bool {
+  every i in 0..@calls.size {
+    every j in 0..i { not @are_housemates(@calls[i].contact, @calls[j].contact) }
+  }
+}
+
+pub data BadNumber { contact: ContactId }
+
+pub fn Book.new(contacts: [Contact]) -> Book {
+  claim if succeeds {
+    result.records.size == contacts.size and result.calls.is_empty()
+  }
+
+  var records = List<Record>()
+  for id, contact in contacts {
+    invariant records.size == id and every record in records { record.household == record.number }
+
+    number = phone.parse(contact.phone) else fail BadNumber { contact: id }
+    records.push(Record { number, household: number, filed_language: contact.language })
+  }
+
+  Book { records }
+}
+
+pub fn Record.language(self) -> Language { @requested_language else @filed_language }
+
+pub fn Book.call_of(self, volunteer: Str) -> Int? {
+  @calls.find_where(call => call.volunteer == volunteer)
+}
+
+pub fn Book.start_call(edit self, volunteer: Str, contact: ContactId) {
+  require contact < @records.size, @call_of(volunteer) is none
+  claim @calls == old @calls + [Call { volunteer, contact }]
+  claim @promises == old @promises and @records == old @records
+  claim if (old self).has_one_volunteer_per_household() and not (old self).is_on_a_call(contact) {
+    @has_one_volunteer_per_household()
+  }
+
+  @calls.push(Call { volunteer, contact })
+}
+
+pub fn Book.stop_calling(edit self, contact: ContactId) {
+  require contact < @records.size
+  claim @stopped.has(@records[contact].number)
+  claim @calls == old @calls and @promises == old @promises and @records == old @records
+
+  @stopped.add(@records[contact].number)
+}
+
+// How long a household is left alone after a call.
+table cooling_off(outcome: Outcome) -> Duration {
+  :no_answer or :unfinished                => 1h
+  :talked or :call_back(_) or :do_not_call => 20h
+}
+
+// Says whether a call to the person settles a callback that they were promised.
+fn settles(outcome: Outcome, callback: Callback, now: Moment) -> Bool {
+  match outcome {
+    :talked | :call_back(_) | :do_not_call => true
+    :no_answer => callback.due <= now
+    :unfinished => false  // The number may never have been dialed.
+  }
+}
+
+pub data NotOnACall {}
+
+pub fn Book.report(edit self, volunteer: Str, outcome: Outcome, now: Moment) {
+  claim fails == ((old self).call_of(volunteer) is none)
+  claim if fails { identical(self, old self) }
+  claim if (old self).has_one_volunteer_per_household() { @has_one_volunteer_per_household() }
+  claim every call in old @calls { call.volunteer == volunteer or @calls.has(call) }
+  claim if (old self).call_of(volunteer) is some(position) {
+    spec rung = (old @calls)[position].contact
+    (if outcome is :do_not_call { @stopped.has(@records[rung].number) })
+      and (if outcome is :call_back(callback) {
+        @promises.has(Promise { contact: rung, callback })
+      })
+      and every promise in old @promises { promise.contact == rung or @promises.has(promise) }
+  }
+
+  contact = @calls.remove(@call_of(volunteer) else fail NotOnACall {}).contact
+  @promises.retain(promise => {
+    promise.contact != contact or not settles(outcome, promise.callback, now)
+  })
+
+  edit record = @records[contact]
+  record.attempts += 1
+  rested = now + cooling_off(outcome)
+  record.rests_until = max(record.rests_until else rested, rested)
+  match outcome {
+    :talked => record.has_talked = true
+    :call_back(callback) => {
+      record.requested_language = callback.language
+      @promises.push(Promise { contact, callback })
+    }
+    :do_not_call => { @stopped.add(record.number) }
+    :no_answer | :unfinished => {}
+  }
+}

@@ -1,0 +1,58 @@
+import ./helpers { at, call_back, contacts_of, kim, luis, omar, rosa, rosa_again, street, tom }
+
+fn Book.ring(edit self, contact: ContactId, outcome: Outcome, minutes: Int = 0) {
+  @start_call("Ann", contact)
+  @report("Ann", outcome, at(minutes))
+}
+
+fn Book.household_of(self, contact: ContactId) -> List<Int> {
+  street()
+    .map(person => Int(person.id))
+    .filter(id => @records[id].household == @records[contact].household)
+}
+
+test "a household is everyone on a number, however it's spelled" {
+  expect Book(street()).household_of(rosa) == [rosa, luis, tom]
+  expect Book(street()).household_of(kim) == [kim, rosa_again]
+}
+
+test "a record without a whole number is refused" {
+  expect Book(contacts_of([("Al", "Wu", "555-0100")])) fails BadNumber { contact: 0 }
+}
+
+test "a report ends only that volunteer's call" {
+  var book = Book(street())
+  book.start_call("Ben", kim)
+  book.ring(omar, :no_answer)
+  expect book.calls == [Call { volunteer: "Ben", contact: kim }]
+  expect book.report("Ann", :talked, at(0)) fails NotOnACall {}
+}
+
+test "a later call doesn't shorten a cooling-off period" {
+  var book = Book(street())
+  book.ring(omar, :talked)
+  book.ring(omar, :no_answer, 5)
+  expect book.records[omar].rests_until == at(20 * 60)
+}
+
+test "a callback stands until the person is reached, or is rung once it's due" {
+  (outcome, minutes, is_settled) = each(
+    (Outcome.unfinished, 40, false),
+    (Outcome.no_answer, 29, false),
+    (Outcome.no_answer, 30, true),
+    (Outcome.talked, 10, true),
+  )
+
+  var book = Book(street())
+  book.ring(omar, call_back(30))
+  book.ring(omar, outcome, minutes)
+  expect book.promises.is_empty() == is_settled
+}
+
+test "a new callback replaces the last, and its language is remembered" {
+  var book = Book(street())
+  book.ring(omar, call_back(30))
+  book.ring(omar, call_back(90, :spanish), 30)
+  expect book.promises.map(promise => promise.callback.due) == [at(90)]
+  expect book.records[omar].language() == :spanish
+}
