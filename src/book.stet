@@ -51,6 +51,13 @@ pub type Book {
       }
   }
 
+  // So whoever is covered by a request stays covered.
+  claim every method {
+    every id in 0..@records.size {
+      if (old self).is_stopped(id) { @is_stopped(id) }
+    }
+  }
+
 pub spec fn Book.are_housemates(self, a: Int, b: Int) -> Bool {
   @records[a].household == @records[b].household
 }
@@ -163,4 +170,60 @@ pub fn Book.report(edit self, volunteer: Str, outcome: Outcome, now: Moment) {
     :do_not_call => { @stopped.add(record.number) }
     :no_answer | :unfinished => {}
   }
+}
+
+pub type MergeRefusal = not_two_records | on_a_call
+
+fn Book.merge_refusal(self, kept: ContactId, dropped: ContactId) -> MergeRefusal? {
+  if kept == dropped or @records[kept].is_merged_away or @records[dropped].is_merged_away {
+    return :not_two_records
+  }
+
+  joined = [@records[kept].household, @records[dropped].household]
+  if @calls.any(call => joined.has(@records[call.contact].household)) { :on_a_call } else { none }
+}
+
+// Merges two records of one person, which makes one household of both their numbers.
+pub fn Book.merge(edit self, kept: ContactId, dropped: ContactId) {
+  require kept < @records.size, dropped < @records.size
+  claim fails
+    == (kept == dropped
+      or (old @records)[kept].is_merged_away
+      or (old @records)[dropped].is_merged_away
+      or (old self).is_on_a_call(kept)
+      or (old self).is_on_a_call(dropped))
+  claim if fails { identical(self, old self) }
+  claim if succeeds {
+    @are_housemates(kept, dropped) and @records[dropped].is_merged_away
+  }
+
+  claim @calls == old @calls
+  claim if (old self).has_one_volunteer_per_household() { @has_one_volunteer_per_household() }
+
+  // No callback is lost.
+  claim if succeeds {
+    every promise in old @promises {
+      @promises.has(
+        if promise.contact == dropped { Promise { ..promise, contact: kept } } else { promise }
+      )
+    }
+  }
+
+  if @merge_refusal(kept, dropped) is some(refusal) { fail refusal }
+
+  duplicate = @records[dropped]
+  household = @records[kept].household
+  for edit record in @records {
+    if record.household == duplicate.household { record.household = household }
+  }
+
+  for edit promise in @promises {
+    if promise.contact == dropped { promise.contact = kept }
+  }
+
+  @records[dropped].is_merged_away = true
+  edit person = @records[kept]
+  person.attempts += duplicate.attempts
+  person.has_talked = person.has_talked or duplicate.has_talked
+  person.requested_language = person.requested_language else duplicate.requested_language
 }

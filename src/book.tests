@@ -56,3 +56,32 @@ test "a new callback replaces the last, and its language is remembered" {
   expect book.promises.map(promise => promise.callback.due) == [at(90)]
   expect book.records[omar].language() == :spanish
 }
+
+test "a merge joins the households on both numbers, and no others" {
+  (kept, dropped) = each((rosa, rosa_again), (rosa_again, rosa))
+  var book = Book(street())
+  book.merge(kept, dropped)
+  expect book.household_of(tom) == [rosa, luis, tom, kim, rosa_again]
+  expect book.merge(kept, dropped) fails :not_two_records
+}
+
+test "the record that's kept takes over the callback and the attempts" {
+  var book = Book(street())
+  book.ring(rosa, :no_answer)
+  book.ring(rosa_again, :talked)
+  book.ring(rosa_again, call_back(30, :spanish))
+  book.merge(rosa, rosa_again)
+  expect book.promises.map(promise => promise.contact) == [rosa]
+
+  record = book.records[rosa]
+  expect record.attempts == 3 and record.has_talked and record.language() == :spanish
+}
+
+test "a merge waits until neither household is on a call" {
+  var book = Book(street())
+  book.start_call("Ann", each(tom, kim))
+  expect book.merge(rosa, rosa_again) fails :on_a_call
+  book.report("Ann", :no_answer, at(1))
+  book.start_call("Ann", omar)
+  book.merge(rosa, rosa_again)
+}
