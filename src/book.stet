@@ -29,8 +29,8 @@ pub type Book {
   pub readonly calls: List<Call> = [],        // Those that haven't been reported.
   pub readonly promises: List<Promise> = [],
 }
-  claim every call in @calls { call.contact < @records.size }
-  claim every promise in @promises { promise.contact < @records.size }
+  claim every call in @calls { is_on_file(@records, call.contact) }
+  claim every promise in @promises { is_on_file(@records, promise.contact) }
 
   // Everyone on a number is in one household.
   claim every a in 0..@records.size {
@@ -57,6 +57,10 @@ pub type Book {
       if (old self).is_stopped(id) { @is_stopped(id) }
     }
   }
+
+pub fn is_on_file(records: [Record], contact: ContactId) -> Bool {
+  contact < records.size and not records[contact].is_merged_away
+}
 
 pub spec fn Book.are_housemates(self, a: Int, b: Int) -> Bool {
   @records[a].household == @records[b].household
@@ -103,7 +107,7 @@ pub fn Book.call_of(self, volunteer: Str) -> Int? {
 }
 
 pub fn Book.start_call(edit self, volunteer: Str, contact: ContactId) {
-  require contact < @records.size, @call_of(volunteer) is none
+  require is_on_file(@records, contact), @call_of(volunteer) is none
   claim @calls == old @calls + [Call { volunteer, contact }]
   claim @promises == old @promises and @records == old @records
   claim if (old self).has_one_volunteer_per_household() and not (old self).is_on_a_call(contact) {
