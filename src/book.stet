@@ -82,8 +82,6 @@ pub spec fn Book.has_one_volunteer_per_household(self) -> Bool {
   }
 }
 
-pub data BadNumber { contact: ContactId }
-
 pub fn Book.new(contacts: [Contact]) -> Book {
   claim if succeeds {
     result.records.size == contacts.size and result.calls.is_empty()
@@ -93,7 +91,7 @@ pub fn Book.new(contacts: [Contact]) -> Book {
   for id, contact in contacts {
     invariant records.size == id and every record in records { record.household == record.number }
 
-    number = phone.parse(contact.phone) else fail BadNumber { contact: id }
+    number = contact.number()
     records.push(Record { number, household: number, filed_language: contact.language })
   }
 

@@ -1,3 +1,4 @@
+import ./campaign { BadNumber }
 import ./helpers { at, call_back, contacts_of, kim, luis, omar, rosa, rosa_again, street, tom }
 
 fn Book.ring(edit self, contact: ContactId, outcome: Outcome, minutes: Int = 0) {

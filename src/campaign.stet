@@ -1,4 +1,5 @@
 // The words that both queues share: contacts, volunteers, and what can come of a call.
+import ./phone { Number }
 
 pub table Language | title: Str {
   english          | "English"
@@ -17,6 +18,10 @@ pub data Contact {
   phone: Text,
   language: Language,
 }
+
+pub data BadNumber { contact: ContactId }
+
+pub fn Contact.number(self) -> Number { phone.parse(@phone) else fail BadNumber { contact: @id } }
 
 // No two volunteers have the same name.
 pub data Volunteer { name: Text, languages: List<Language> }
