@@ -1,0 +1,124 @@
+// Runs the two versions side by side. Both choose on every request, one of them leads and has its
+// choice rung, and both hear what happened. So they always choose from the same past.
+import ./book { Book, is_on_file }
+import ./campaign { Callback, Contact, ContactId, Outcome, Volunteer }
+import ./history { Entry, History, Household }
+import ./old_queue { OldQueue }
+import ./referee { Fault, Referee }
+import ./selection
+
+pub type Version = old | new
+
+// What one version would do. A contact of none sends the volunteer away.
+pub data Pick { contact: ContactId?, faults: List<Fault> }
+
+// One request for a number.
+pub data Turn {
+  at: Moment,
+  volunteer: Volunteer,
+  old_pick: Pick,
+  new_pick: Pick,
+  callback: Callback?,          // The one that the new pick would keep.
+  households: List<Household>,  // Each one that a pick or a fault names, before this call began.
+  rung: ContactId?,
+}
+
+pub type Shadow { lead: Version, queue: OldQueue, book: Book, referee: Referee }
+  // While the new selection leads, no household is ever with two volunteers.
+  claim if @lead is :new { @book.has_one_volunteer_per_household() }
+
+pub table WrongAnswer | message: LogLine {
+  misnumbered         | "its records aren't numbered in order"
+  unknown_choice      | "it chose a record that isn't on file"
+  other_records       | "its records are no longer the ones that it began with"
+}
+
+// The contact records are the queue's, which mustn't have been used yet.
+pub fn Shadow.new(take queue: OldQueue, lead: Version) -> Shadow {
+  contacts = queue.contacts()
+  for position, contact in contacts {
+    if contact.id != position { fail WrongAnswer.misnumbered }
+  }
+
+  Shadow { lead, queue, book: Book(contacts), referee: Referee(History(contacts)) }
+}
+
+// This includes the records that have been merged away.
+pub fn Shadow.contacts(self) -> [Contact] { @referee.history.contacts }
+
+// A volunteer who asks without reporting has given up on their last call.
+pub fn Shadow.ask(edit self, volunteer: Volunteer, now: Moment) -> Turn {
+  // While the new selection leads, nobody is rung who's covered by a request not to be called.
+  claim if succeeds and @lead is :new and result.rung is some(contact) {
+    contact < @book.records.size and not @book.is_stopped(contact)
+  }
+
+  if @book.call_of(volunteer.name) is not none { @report(volunteer.name, :unfinished, now) }
+
+  old_choice = @queue.choose(volunteer, now)
+  if old_choice is some(contact) and not is_on_file(@book.records, contact) {
+    fail WrongAnswer.unknown_choice
+  }
+
+  new_choice = selection.choose(@book, volunteer, now)
+  old_pick = @judged(old_choice, volunteer, now)
+  new_pick = @judged(new_choice?.contact(), volunteer, now)
+  turn = Turn {
+    at: now,
+    volunteer,
+    old_pick,
+    new_pick,
+    callback: if new_choice is some(:callback(promise)) { promise.callback } else { none },
+    households: households_named(@referee.history, [old_pick, new_pick]),
+    rung: if @lead is :old { old_pick.contact } else { new_pick.contact },
+  }
+
+  if turn.rung is some(contact) {
+    @queue.start_call(volunteer.name, contact, now)
+    @book.start_call(volunteer.name, contact)
+    @referee.witness(Entry { at: now, contact, event: :given_to(volunteer.name) })
+  }
+
+  turn
+}
+
+fn Shadow.judged(self, contact: ContactId?, volunteer: Volunteer, now: Moment) -> Pick {
+  Pick { contact, faults: @referee.judge(contact, volunteer, now) }
+}
+
+fn households_named(history: History, picks: [Pick]) -> List<Household> {
+  named = picks.filter_map(pick => pick.contact)
+    + picks.flat_map(pick => pick.faults.filter_map(fault => fault.evidence?.contact))
+
+  var households = List<Household>()
+  for contact in named { households.push_unique(history.household_of(contact)) }
+  households
+}
+
+pub fn Shadow.report(edit self, volunteer: Str, outcome: Outcome, now: Moment) {
+  contact = @book.calls[@book.call_of(volunteer) else fail book.NotOnACall {}].contact
+  @book.report(volunteer, outcome, now)
+  @queue.report(volunteer, outcome, now)
+  @referee.witness(Entry { at: now, contact, event: :reported(volunteer, outcome) })
+}
+
+// Records a request not to be called that came to the office.
+pub fn Shadow.write_in(edit self, contact: ContactId, now: Moment) {
+  @book.stop_calling(contact)
+  @queue.stop_calling(contact)
+  @referee.witness(Entry { at: now, contact, event: :wrote_in })
+}
+
+pub fn Shadow.merge(edit self, kept: ContactId, dropped: ContactId, now: Moment) {
+  @book.merge(kept, dropped)
+  @queue.merge(kept, dropped)
+  @referee.witness(Entry { at: now, contact: dropped, event: :merged_into(kept) })
+}
+
+// Ends the calls that nobody reported, and checks that both versions still have the same records.
+pub fn Shadow.close_evening(edit self, now: Moment) {
+  for call in copy @book.calls { @report(call.volunteer, :unfinished, now) }
+
+  on_file = @contacts().filter(contact => is_on_file(@book.records, contact.id))
+  if @queue.contacts() != on_file { fail WrongAnswer.other_records }
+}

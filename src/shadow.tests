@@ -1,0 +1,124 @@
+import ./campaign { Language }
+import ./helpers { ann, at, ben, call_back, cruz, kim, luis, omar, rosa, rosa_again, street, tom }
+import ./old_queue { Legacy }
+import ./referee { Rule }
+
+fn shadow_of_street(lead: Version) -> Shadow { Shadow(OldQueue.open(street()), lead) }
+
+fn Pick.broken(self) -> List<Rule> { @faults.map(fault => fault.rule) }
+
+test "the old queue would ring a lodger during another call, and the leader's choice is rung" {
+  (lead, rung) = each((Version.old, tom), (Version.new, kim))
+  var shadow = shadow_of_street(lead)
+  expect shadow.ask(ann, at(0)).rung == rosa
+
+  turn = shadow.ask(ben, at(1))
+  expect turn.old_pick.contact == tom and turn.old_pick.broken() == [:one_volunteer]
+  expect turn.new_pick == Pick { contact: kim, faults: [] }
+  expect turn.rung == rung
+  expect turn.households == [
+    Household {
+      members: [rosa, luis, tom],
+      entries: [Entry { at: at(0), contact: rosa, event: :given_to("Ann") }],
+    },
+    Household { members: [kim, rosa_again], entries: [] },
+  ]
+}
+
+test "the old queue would ring a number whose request was lost in a merge" {
+  var shadow = shadow_of_street(:old)
+  shadow.write_in(rosa, at(0))
+  shadow.merge(rosa_again, rosa, at(1))
+  turn = shadow.ask(ann, at(2))
+  expect turn.old_pick.contact == luis and turn.old_pick.broken() == [:do_not_call]
+  expect turn.new_pick == Pick { contact: omar, faults: [] }
+  shadow.close_evening(at(3))
+}
+
+test "the old queue would pass over a callback in another language" {
+  var shadow = shadow_of_street(:old)
+  _ = shadow.ask(ann, at(0))
+  shadow.report("Ann", call_back(10, :spanish), at(1))
+  turn = shadow.ask(cruz, at(10))
+  expect turn.old_pick.broken().has(:callbacks_first)
+  expect turn.new_pick == Pick { contact: rosa, faults: [] }
+  expect turn.callback == Callback { due: at(10), language: :spanish }
+}
+
+test "an unreported call ends when its volunteer asks again, or when the evening closes" {
+  var shadow = shadow_of_street(:new)
+  _ = shadow.ask(ann, at(0))
+  if each(true, false) { _ = shadow.ask(ann, at(5)) } else { shadow.close_evening(at(5)) }
+  expect shadow.ask(ben, at(65)).rung == luis
+}
+
+test "a choice that isn't on file is refused" {
+  var shadow = shadow_of_street(each(Version.all))
+  shadow.merge(rosa, rosa_again, at(0))
+  Legacy.choose.answer_next(each(rosa_again, 6))
+  expect shadow.ask(ann, at(0)) fails :unknown_choice
+}
+
+test "records that are misnumbered, or that change behind the book's back, are refused" {
+  expect Shadow(OldQueue.open(street()[1..]), :old) fails :misnumbered
+
+  var shadow = shadow_of_street(:old)
+  shadow.queue.merge(rosa, rosa_again)
+  expect shadow.close_evening(at(0)) fails :other_records
+}
+
+type Who = Int where 0 <= it < 3
+type Person = Int where 0 <= it < 6
+type Delay = Int where -5 <= it <= 90
+type Result = talked | no_answer | call_back(Delay, Language) | do_not_call
+
+type Step =
+  | ask(Who)
+  | ring(Who, Result)
+  | report(Who, Result)
+  | write_in(Person)
+  | merge(Person, Person)
+  | wait(u8)
+  | next_evening
+
+fn outcome_of(result: Result, minutes: Int) -> Outcome {
+  match result {
+    :talked => :talked
+    :no_answer => :no_answer
+    :call_back(delay, language) => call_back(minutes + delay, language)
+    :do_not_call => :do_not_call
+  }
+}
+
+// Three volunteers work one street at once, with their calls overlapping in any order.
+test "whatever happens, the referee finds no fault in the new selection" (
+  lead: Version,
+  steps: List<Step>,
+) {
+  volunteers = [ann, ben, cruz]
+  var shadow = shadow_of_street(lead), minutes = 0
+  for step in steps {
+    now = at(minutes)
+    if step is :ask(who) | :ring(who, _) {
+      expect shadow.ask(volunteers[who], now).new_pick.faults == []
+    }
+
+    match step {
+      :ask(_) => {}
+      :ring(who, result) | :report(who, result) => {
+        shadow.report(
+          volunteers[who].name,
+          outcome_of(result, minutes),
+          now,
+        ) catch book.NotOnACall(_) {}
+      }
+      :write_in(person) => shadow.write_in(person, now)
+      :merge(kept, dropped) => shadow.merge(kept, dropped, now) catch book.MergeRefusal(_) {}
+      :wait(delay) => minutes += delay
+      :next_evening => {
+        shadow.close_evening(now)
+        minutes += 22 * 60
+      }
+    }
+  }
+}
