@@ -1,0 +1,135 @@
+// Plays invented evenings of calls through a Shadow, a minute at a time.
+import random { Rng }
+import ./book
+import ./campaign { Callback, Contact, ContactId, Language, Outcome, Volunteer }
+import ./old_queue { OldQueue }
+import ./shadow { Shadow, Turn, Version }
+import ./town { Duplicate, HouseholdCount, Town }
+
+// Python's dates end in the year 9999, and the first evening is in 1970.
+pub type EveningCount = Int where 1 <= it <= 2_900_000
+pub type VolunteerCount = Size where it >= 1
+
+pub data Plan {
+  seed: Int,
+  evenings: EveningCount,
+  households: HouseholdCount,
+  volunteers: VolunteerCount,
+  lead: Version,
+}
+
+// Numbers are handed out from 18:00 to 20:00. The evening closes when the longest call has ended.
+const calling_minutes = 120
+const longest_call_minutes = 25
+
+fn time_of(evening: Int, minute: Int) -> Moment {
+  Moment.epoch() + 24h * evening + 18h + 1m * minute
+}
+
+// A volunteer's place for one evening. When they're next free, they report and then ask again.
+data Seat { volunteer: Volunteer, free_at: Int = 0, to_report: Outcome? = none }
+
+// The office's work, which goes on during the calls.
+type Task = merge(Duplicate) | write_in(ContactId)
+data Errand { at: Moment, task: Task }
+
+// The errands are those still to do, latest first.
+type Player { rng: Rng, town: Town, shadow: Shadow, errands: List<Errand> }
+
+// Passes each request for a number to `on_turn`, with the contact file.
+pub fn play<E>(plan: Plan, on_turn: fn([Contact], Turn) fails E) {
+  var rng = random.new(plan.seed)
+  invented = Town.invent(edit rng, plan.households)
+  errands = invent_errands(edit rng, invented, plan.evenings)
+  both = Shadow(OldQueue.open(invented.contacts), plan.lead)
+  var player = Player { rng, town: invented, shadow: both, errands }
+
+  for evening in 0..plan.evenings {
+    var seats =
+      List.filled_by(plan.volunteers, position => Seat { volunteer: town.volunteer(position) })
+    for minute in 0..calling_minutes + longest_call_minutes {
+      player.run_errands(time_of(evening, minute))
+      for edit seat in seats {
+        if player.take_turn(edit seat, evening, minute) is some(turn) {
+          on_turn(player.shadow.contacts(), turn)
+        }
+      }
+    }
+
+    player.shadow.close_evening(time_of(evening, calling_minutes + longest_call_minutes))
+  }
+}
+
+fn invent_errands(edit rng: Rng, invented: Town, evenings: EveningCount) -> List<Errand> {
+  var tasks = invented.duplicates.map(duplicate => Task.merge(duplicate))
+  for contact in invented.contacts {
+    if rng.chance(0.02) { tasks.push(:write_in(contact.id)) }
+  }
+
+  var errands = List<Errand>()
+  for task in tasks {
+    errands.push(Errand { at: time_of(rng.below(evenings), rng.below(calling_minutes)), task })
+  }
+
+  errands.sorted_by(errand => errand.at).reversed()
+}
+
+fn Player.run_errands(edit self, now: Moment) {
+  var put_off = List<Errand>()
+  while @errands.last() is some(errand) and errand.at <= now {
+    match errand.task {
+      :write_in(contact) => @shadow.write_in(contact, now)
+      :merge(duplicate) => @shadow.merge(
+        duplicate.kept, duplicate.dropped, now,
+      ) catch book.MergeRefusal(refusal) {
+        match refusal {
+          :on_a_call => put_off.push(errand)
+          :not_two_records => panic("no record is in two duplicates")
+        }
+      }
+    }
+
+    _ = @errands.pop()
+  }
+
+  @errands += put_off.reversed()
+}
+
+// Returns none unless the volunteer asks for a number in this minute.
+fn Player.take_turn(edit self, edit seat: Seat, evening: Int, minute: Int) -> Turn? {
+  if minute < seat.free_at { return none }
+  now = time_of(evening, minute)
+  if seat.to_report.take() is some(outcome) { @shadow.report(seat.volunteer.name, outcome, now) }
+  if minute >= calling_minutes { return none }
+
+  turn = @shadow.ask(seat.volunteer, now)
+  (outcome, minutes) = match turn.rung {
+    some(contact) => invent_call(edit @rng, seat.volunteer, @town.spoken[contact], now)
+    none => (none, 15)
+  }
+
+  seat.to_report = outcome
+  seat.free_at = minute + minutes
+  turn
+}
+
+// Returns what the volunteer will report, if anything, and in how many minutes they'll be free.
+fn invent_call(
+  edit rng: Rng,
+  volunteer: Volunteer,
+  spoken: Language,
+  now: Moment,
+) -> (Outcome?, Int) {
+  if rng.chance(0.02) { return (none, rng.between(20, 60)) }  // The volunteer wanders off.
+  if rng.chance(0.35) { return (:no_answer, rng.between(2, 3)) }
+  if rng.chance(0.15) { return (:do_not_call, 2) }
+  if not volunteer.speaks(spoken) or rng.chance(0.2) {
+    wait = if rng.chance(0.6) { 10m * rng.between(1, 6) } else { 24h }
+    return (:call_back(Callback { due: now + wait, language: spoken }), 3)
+  }
+
+  (
+    :talked,
+    if rng.chance(0.9) { rng.between(4, 12) } else { rng.between(13, longest_call_minutes) },
+  )
+}
