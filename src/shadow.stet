@@ -23,6 +23,8 @@ pub data Turn {
   rung: ContactId?,
 }
 
+pub fn Turn.differs(self) -> Bool { @old_pick.contact != @new_pick.contact }
+
 pub type Shadow { lead: Version, queue: OldQueue, book: Book, referee: Referee }
   // While the new selection leads, no household is ever with two volunteers.
   claim if @lead is :new { @book.has_one_volunteer_per_household() }

@@ -1,0 +1,77 @@
+import ./helpers { ann, at, ben, call_back, cruz, omar, rosa, rosa_again, street }
+import ./old_queue { OldQueue }
+import ./shadow { Shadow }
+
+fn ask(edit both: Shadow, volunteer: campaign.Volunteer, minutes: Int) -> Text {
+  turn = both.ask(volunteer, at(minutes))
+  describe(both.contacts(), turn)
+}
+
+test "a differing choice is printed with both households" {
+  var both = Shadow(OldQueue.open(street()), :old)
+  expect ask(edit both, ann, 0) == ""
+  expect ask(edit both, ben, 1) == """
+    day 1 18:01  Ben (English) asks for a number
+      old: Tom Lee #2
+           WRONG: rings a household that's with another volunteer (see Rosa Diaz #0, day 1 18:00)
+      new: Kim Park #3
+      household: Rosa Diaz #0, 202-555-0100, English on file
+                 Luis Diaz #1, 202-555-0100, English on file
+                 Tom Lee #2, (202) 555-0100, English on file
+        day 1 18:00  Ann is given Rosa Diaz #0
+      household: Kim Park #3, 202-555-0101, English on file
+                 Rosa Diaz #4, 202-555-0101, English on file
+        no history yet
+
+
+    """
+}
+
+test "a callback is printed with its terms, and one version may have nobody to ring" {
+  var both = Shadow(OldQueue.open(street()[..1]), :old)
+  _ = ask(edit both, ann, 0)
+  both.report("Ann", call_back(24 * 60, :spanish), at(3))
+  expect ask(edit both, cruz, 24 * 60 + 5) == """
+    day 2 18:05  Cruz (English, Spanish) asks for a number
+      old: nobody
+           WRONG: passes over a callback that's due (see Rosa Diaz #0, day 1 18:03)
+      new: Rosa Diaz #0, for a callback in Spanish, due day 2 18:00
+      household: Rosa Diaz #0, 202-555-0100, English on file
+        day 1 18:00  Ann is given Rosa Diaz #0
+        day 1 18:03  Ann promises Rosa Diaz #0 a callback in Spanish, due day 2 18:00
+
+
+    """
+}
+
+test "a fault is printed even if both versions make the same choice" {
+  wrong = Pick { contact: omar, faults: [Fault { rule: :language, evidence: none }] }
+  turn = Turn {
+    at: at(0),
+    volunteer: ann,
+    old_pick: wrong,
+    new_pick: wrong,
+    callback: none,
+    households: [],
+    rung: omar,
+  }
+
+  expect describe(street(), turn).count("WRONG: rings someone in a language they don't speak\n")
+    == 2
+}
+
+test "every other kind of entry" {
+  (event, words) = each(
+    (history.Event.wrote_in, "Rosa Diaz #0 writes to the office, and asks not to be called"),
+    (history.Event.merged_into(rosa_again), "Rosa Diaz #0 is merged into Rosa Diaz #4"),
+    (history.Event.reported("Ann", :talked), "Ann has talked with Rosa Diaz #0"),
+    (history.Event.reported("Ann", :no_answer), "Ann gets no answer from Rosa Diaz #0"),
+    (history.Event.reported("Ann", :do_not_call), "Rosa Diaz #0 asks Ann not to call again"),
+    (
+      history.Event.reported("Ann", :unfinished),
+      "Ann's call to Rosa Diaz #0 is closed with no report",
+    ),
+  )
+
+  expect describe_entry(street(), Entry { at: at(0), contact: rosa, event }) == words
+}
