@@ -8,7 +8,9 @@ import ./town { Duplicate, HouseholdCount, Town }
 
 // Python's dates end in the year 9999, and the first evening is in 1970.
 pub type EveningCount = Int where 1 <= it <= 2_900_000
-pub type VolunteerCount = Size where it >= 1
+
+// That's one for each household of the largest town.
+pub type VolunteerCount = Int where 1 <= it <= 5_000_000
 
 pub data Plan {
   seed: Int,

@@ -1,0 +1,36 @@
+// Counts what the two versions did, for the summary at the end of a run.
+import unicode
+import ./referee { Rule }
+import ./shadow { Turn }
+
+pub type Tally {
+  requests: Int = 0,
+  differences: Int = 0,
+  old_faults: Map<Rule, Int> = Map(),
+  new_faults: Map<Rule, Int> = Map(),
+}
+
+pub fn Tally.new() -> Tally { Tally {} }
+
+pub fn Tally.add(edit self, turn: Turn) {
+  @requests += 1
+  if turn.differs() { @differences += 1 }
+  for fault in turn.old_pick.faults { @old_faults.increment(fault.rule) }
+  for fault in turn.new_pick.faults { @new_faults.increment(fault.rule) }
+}
+
+pub fn Tally.is_new_faultless(self) -> Bool { @new_faults.is_empty() }
+
+pub fn Tally.summary(self) -> Text {
+  var rows: List<List<Text>> = [["How often each version", "old", "new"]]
+  for rule in Rule.all {
+    rows.push([
+      "  {rule.breach}",
+      "{@old_faults.get(rule) else 0}",
+      "{@new_faults.get(rule) else 0}",
+    ])
+  }
+
+  "The two versions differed on {@differences} of {@requests} requests for a number.\n"
+    + unicode.format_table(rows, [:left, :right, :right])
+}
