@@ -77,6 +77,8 @@ pub fn Shadow.ask(edit self, volunteer: Volunteer, now: Moment) -> Turn {
 
   if turn.rung is some(contact) {
     @queue.start_call(volunteer.name, contact, now)
+
+    // allow(slow-guard): It searches the open calls, as the top of this function already has.
     @book.start_call(volunteer.name, contact)
     @referee.witness(Entry { at: now, contact, event: :given_to(volunteer.name) })
   }
