@@ -29,12 +29,18 @@ Options is cli.Cli { lead as "--lead" }
 fn run(options: Options) -> Tally {
   Options { seed, evenings: count, households, volunteers, lead } = options
   var totals = Tally()
-  evenings.play(Plan { seed, evenings: count, households, volunteers, lead }, (contacts, turn) => {
-    totals.add(turn)
-    io.write_stdout(transcript.describe(contacts, turn))
+  io.with_stdout(print => {
+    evenings.play(
+      Plan { seed, evenings: count, households, volunteers, lead },
+      (contacts, turn) => {
+        totals.add(turn)
+        print(transcript.describe(contacts, turn))
+      },
+    )
+
+    print(totals.summary())
   })
 
-  io.write_stdout(totals.summary())
   totals
 }
 

@@ -39,3 +39,7 @@ code=0
 "$PROGRAM" > /dev/full 2> err || code=$?
 test "$code" = 3
 expect_line err 'the output is incomplete'
+
+# A reader that goes away ends it quietly.
+"$PROGRAM" --households 1000 --volunteers 20 2> err | head -n 1 > out
+test ! -s err
