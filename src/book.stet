@@ -87,6 +87,14 @@ pub fn Book.new(contacts: [Contact]) -> Book {
     result.records.size == contacts.size and result.calls.is_empty()
   }
 
+  // Each number is its own household until there's a merge.
+  claim if succeeds {
+    every id in 0..contacts.size {
+      spec record = result.records[id]
+      phone.parse(contacts[id].phone) == record.number and record.household == record.number
+    }
+  }
+
   var records = List<Record>()
   for id, contact in contacts {
     invariant records.size == id and every record in records { record.household == record.number }
@@ -201,6 +209,11 @@ pub fn Book.merge(edit self, kept: ContactId, dropped: ContactId) {
 
   claim @calls == old @calls
   claim if (old self).has_one_volunteer_per_household() { @has_one_volunteer_per_household() }
+
+  // No other household is drawn in.
+  claim every id in 0..@records.size {
+    (old self).are_housemates(id, dropped) or @records[id].household == (old @records)[id].household
+  }
 
   // No callback is lost.
   claim if succeeds {
