@@ -14,3 +14,14 @@ These are for the new selection. The old queue breaks the first four, and the co
 4. Apart from a callback that's due, we aren't rung while we're cooling off or waiting for a callback, and nobody is rung by a volunteer who doesn't speak their language.
 5. A volunteer is never sent away while there's someone they could ring.
 6. Every choice that differs, and every choice that breaks one of the first four rules, is printed with the history of its household.
+
+## Other rules
+- Fresh calls go to whoever has been tried least, and then in the file's order. Nobody gets one after they've talked with a volunteer, or after three attempts. A callback has neither limit.
+- A due callback is made even while its household is cooling off. Of two that are due at the same time, the earlier promise is kept first.
+- A callback is settled when the person is reached, or when they don't answer once it's due. A call that's closed with no report leaves it due, and counts as an attempt with no answer.
+- A callback that no volunteer can make keeps its household from fresh calls for as long as it's owed.
+- The language that someone last asked for replaces the one on file, in the new selection only.
+- In a merge, the record that's kept gains the other's attempts and callbacks, and is rung on its own number. If both had asked for a language, its own stands for fresh calls.
+- A request not to be called can also come to the office at any time. It doesn't end a call that's under way.
+- A phone number has ten digits, which may follow a 1. A record with any other number ends the run.
+- An invented evening hands out numbers from 18:00 to 20:00, and closes at 20:25. A volunteer who is sent away asks again in 15 minutes.
