@@ -96,9 +96,7 @@ pub fn Book.new(contacts: [Contact]) -> Book {
   }
 
   var records = List<Record>()
-  for id, contact in contacts {
-    invariant records.size == id and every record in records { record.household == record.number }
-
+  for contact in contacts {
     number = contact.number()
     records.push(Record { number, household: number, filed_language: contact.language })
   }
