@@ -63,7 +63,6 @@ Each run also checks that the old queue only chooses records that are on file, a
 have the same records at the end of each evening.
 
 ## Size
-Each request and each merge looks through the whole file, and nearly all of the time is Python's. Two
-evenings of 5,000 households and 20 volunteers take about 5 seconds, and of 20,000 and 50 about 50.
-One evening of 100,000 households and 4 volunteers takes 20 seconds. A million households take minutes,
-where the merges cost the most.
+Each request looks through the whole file, and nearly all of the time is Python's. Two evenings of
+5,000 households and 20 volunteers take about 5 seconds, and of 20,000 and 50 about 50. One evening of
+a million households and one volunteer takes 35 seconds.

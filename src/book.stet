@@ -28,7 +28,9 @@ pub type Book {
   pub readonly stopped: Set<Number> = Set(),  // The numbers that asked not to be called.
   pub readonly calls: List<Call> = [],        // Those that haven't been reported.
   pub readonly promises: List<Promise> = [],
+  members: Map<Number, List<ContactId>>,  // Of each household, so a merge needn't search the file.
 }
+  claim lists_the_households(@members, @records)
   claim every call in @calls { is_on_file(@records, call.contact) }
   claim every promise in @promises { is_on_file(@records, promise.contact) }
 
@@ -57,6 +59,15 @@ pub type Book {
       if (old self).is_stopped(id) { @is_stopped(id) }
     }
   }
+
+spec fn lists_the_households(members: Map<Number, List<ContactId>>, records: [Record]) -> Bool {
+  (every id in 0..records.size {
+    members.get(records[id].household) is some(ids) and ids.has(id)
+  })
+    and every household, ids in members {
+      every id in ids { id < records.size and records[id].household == household }
+    }
+}
 
 pub fn is_on_file(records: [Record], contact: ContactId) -> Bool {
   contact < records.size and not records[contact].is_merged_away
@@ -95,13 +106,16 @@ pub fn Book.new(contacts: [Contact]) -> Book {
     }
   }
 
-  var records = List<Record>()
+  var records = List<Record>(), members = Map<Number, List<ContactId>>()
   for contact in contacts {
+    invariant lists_the_households(members, records)
+
     number = contact.number()
+    members.get_or_insert(number, []).push(records.size)
     records.push(Record { number, household: number, filed_language: contact.language })
   }
 
-  Book { records }
+  Book { records, members }
 }
 
 pub fn Record.language(self) -> Language { @requested_language else @filed_language }
@@ -225,11 +239,7 @@ pub fn Book.merge(edit self, kept: ContactId, dropped: ContactId) {
   if @merge_refusal(kept, dropped) is some(refusal) { fail refusal }
 
   duplicate = @records[dropped]
-  household = @records[kept].household
-  for edit record in @records {
-    if record.household == duplicate.household { record.household = household }
-  }
-
+  move_household(edit @records, edit @members, duplicate.household, @records[kept].household)
   for edit promise in @promises {
     if promise.contact == dropped { promise.contact = kept }
   }
@@ -239,4 +249,36 @@ pub fn Book.merge(edit self, kept: ContactId, dropped: ContactId) {
   person.attempts += duplicate.attempts
   person.has_talked = person.has_talked or duplicate.has_talked
   person.requested_language = person.requested_language else duplicate.requested_language
+}
+
+fn move_household(
+  edit records: List<Record>,
+  edit members: Map<Number, List<ContactId>>,
+  from: Number,
+  to: Number,
+) {
+  proved require lists_the_households(members, records), members.has(from)
+  claim records.size == (old records).size
+  claim every id in 0..records.size {
+    spec before = (old records)[id]
+    records[id]
+      == if before.household == from { Record { ..before, household: to } } else { before }
+  }
+
+  claim lists_the_households(members, records)
+
+  if from == to { return }
+  moved = members.swap_remove(from) else panic("every household is listed")
+  for done, id in moved {
+    invariant records.size == (old records).size
+    invariant every other in 0..records.size {
+      spec before = (old records)[other]
+      records[other]
+        == if moved[..done].has(other) { Record { ..before, household: to } } else { before }
+    }
+
+    records[id].household = to
+  }
+
+  members.get_or_insert(to, []).extend(moved)
 }

@@ -86,3 +86,11 @@ test "a merge waits until neither household is on a call" {
   book.start_call("Ann", omar)
   book.merge(rosa, rosa_again)
 }
+
+test "merges can be chained, and can be within one household" {
+  var book = Book(street())
+  book.merge(rosa, rosa_again)
+  book.merge(luis, kim)
+  book.merge(omar, tom)
+  expect book.household_of(omar) == [rosa, luis, tom, kim, rosa_again, omar]
+}
