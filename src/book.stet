@@ -270,7 +270,6 @@ fn move_household(
   if from == to { return }
   moved = members.swap_remove(from) else panic("every household is listed")
   for done, id in moved {
-    invariant records.size == (old records).size
     invariant every other in 0..records.size {
       spec before = (old records)[other]
       records[other]
