@@ -65,4 +65,4 @@ have the same records at the end of each evening.
 ## Size
 Each request looks through the whole file, and nearly all of the time is Python's. Two evenings of
 5,000 households and 20 volunteers take about 5 seconds, and of 20,000 and 50 about 50. One evening of
-a million households and one volunteer takes 35 seconds.
+a million households and one volunteer takes 35 seconds, and of five million 4 minutes and 6 GB.
