@@ -34,6 +34,11 @@ pub type Book {
   claim every call in @calls { is_on_file(@records, call.contact) }
   claim every promise in @promises { is_on_file(@records, promise.contact) }
 
+  // A volunteer has one call at a time.
+  claim every i in 0..@calls.size {
+    every j in 0..i { @calls[i].volunteer != @calls[j].volunteer }
+  }
+
   // Everyone on a number is in one household.
   claim every a in 0..@records.size {
     every b in 0..@records.size {
@@ -93,6 +98,10 @@ pub spec fn Book.has_one_volunteer_per_household(self) -> Bool {
   }
 }
 
+pub spec fn stops_only(before: Set<Number>, after: Set<Number>, asked: Number) -> Bool {
+  every number: Number { after.has(number) == (before.has(number) or number == asked) }
+}
+
 pub fn Book.new(contacts: [Contact]) -> Book {
   claim if succeeds {
     result.records.size == contacts.size and result.calls.is_empty()
@@ -104,6 +113,25 @@ pub fn Book.new(contacts: [Contact]) -> Book {
       spec record = result.records[id]
       phone.parse(contacts[id].phone) == record.number and record.household == record.number
     }
+  }
+
+  // Nobody begins shut out, and only a number that can't be read is refused.
+  claim succeeds == every contact in contacts { phone.parse(contact.phone) is not none }
+  claim if succeeds {
+    result.stopped.is_empty()
+      and result.promises.is_empty()
+      and every id, record in result.records {
+        record == Record {
+          number: record.number,
+          household: record.number,
+          filed_language: contacts[id].language,
+          requested_language: none,
+          attempts: 0,
+          has_talked: false,
+          rests_until: none,
+          is_merged_away: false,
+        }
+      }
   }
 
   var records = List<Record>(), members = Map<Number, List<ContactId>>()
@@ -128,6 +156,7 @@ pub fn Book.start_call(edit self, volunteer: Str, contact: ContactId) {
   require is_on_file(@records, contact), @call_of(volunteer) is none
   claim @calls == old @calls + [Call { volunteer, contact }]
   claim @promises == old @promises and @records == old @records
+  claim identical(@stopped, old @stopped)
   claim if (old self).has_one_volunteer_per_household() and not (old self).is_on_a_call(contact) {
     @has_one_volunteer_per_household()
   }
@@ -138,6 +167,7 @@ pub fn Book.start_call(edit self, volunteer: Str, contact: ContactId) {
 pub fn Book.stop_calling(edit self, contact: ContactId) {
   require contact < @records.size
   claim @stopped.has(@records[contact].number)
+  claim stops_only(old @stopped, @stopped, @records[contact].number)
   claim @calls == old @calls and @promises == old @promises and @records == old @records
 
   @stopped.add(@records[contact].number)
@@ -158,6 +188,53 @@ fn settles(outcome: Outcome, callback: Callback, now: Moment) -> Bool {
   }
 }
 
+// Says what a report does to the book. It takes its periods and cases from NOTES.md and README.md,
+// and not from the two functions above, so that it can catch a slip in them.
+pub spec fn is_reported(
+  before: Book,
+  after: Book,
+  volunteer: Str,
+  outcome: Outcome,
+  now: Moment,
+) -> Bool {
+  position = before.call_of(volunteer) else return false
+  rung = before.calls[position].contact
+  is_answered = outcome is not :no_answer | :unfinished
+  was = before.records[rung]
+  record = after.records[rung]
+  rested = now + if is_answered { 20h } else { 1h }
+  still_owed = before.promises.filter(promise => {
+    promise.contact != rung
+      or not (is_answered or (outcome is :no_answer and promise.callback.due <= now))
+  })
+
+  after.calls == before.calls.without(position)
+    and after.records.size == before.records.size
+    and after.records == before.records.with_item_at(rung, record)
+    and record.attempts == was.attempts + 1
+    and record == Record {
+      ..was,
+      attempts: record.attempts,
+      has_talked: was.has_talked or outcome is :talked,
+      rests_until: if was.rests_until is some(end) and end > rested { end } else { rested },
+      requested_language: if outcome is :call_back(callback) {
+        callback.language
+      } else {
+        was.requested_language
+      },
+    }
+    and (if outcome is :call_back(callback) {
+      after.promises == still_owed + [Promise { contact: rung, callback }]
+    } else {
+      after.promises == still_owed
+    })
+    and if outcome is :do_not_call {
+      stops_only(before.stopped, after.stopped, was.number)
+    } else {
+      identical(after.stopped, before.stopped)
+    }
+}
+
 pub data NotOnACall {}
 
 pub fn Book.report(edit self, volunteer: Str, outcome: Outcome, now: Moment) {
@@ -172,6 +249,18 @@ pub fn Book.report(edit self, volunteer: Str, outcome: Outcome, now: Moment) {
         @promises.has(Promise { contact: rung, callback })
       })
       and every promise in old @promises { promise.contact == rung or @promises.has(promise) }
+  }
+
+  claim if succeeds { is_reported(old self, self, volunteer, outcome, now) }
+
+  // It frees the volunteer, and shuts out nobody but the household that asked.
+  claim @call_of(volunteer) is none
+  claim every id in 0..@records.size {
+    if @is_stopped(id) and not (old self).is_stopped(id) {
+      outcome is :do_not_call and any call in old @calls {
+        call.volunteer == volunteer and @are_housemates(id, call.contact)
+      }
+    }
   }
 
   contact = @calls.remove(@call_of(volunteer) else fail NotOnACall {}).contact

@@ -29,6 +29,13 @@ test "a report ends only that volunteer's call" {
   expect book.report("Ann", :talked, at(0)) fails NotOnACall {}
 }
 
+test "only a request not to be called stops a number, and only its own" {
+  var book = Book(street())
+  book.ring(omar, each(Outcome.talked, Outcome.no_answer, Outcome.unfinished, call_back(30)))
+  if each(true, false) { book.ring(tom, :do_not_call) } else { book.stop_calling(tom) }
+  expect book.stopped.keys() == [book.records[rosa].number]
+}
+
 test "a later call doesn't shorten a cooling-off period" {
   var book = Book(street())
   book.ring(omar, :talked)
