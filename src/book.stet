@@ -294,6 +294,37 @@ fn Book.merge_refusal(self, kept: ContactId, dropped: ContactId) -> MergeRefusal
   if @calls.any(call => joined.has(@records[call.contact].household)) { :on_a_call } else { none }
 }
 
+// Says what a merge does to the book.
+pub spec fn is_merged(before: Book, after: Book, kept: ContactId, dropped: ContactId) -> Bool {
+  (own, other) = (before.records[kept], before.records[dropped])
+  person = after.records[kept]
+  after.calls == before.calls
+    and identical(after.stopped, before.stopped)
+    and after.promises == before.promises.map(promise => {
+      if promise.contact == dropped { Promise { ..promise, contact: kept } } else { promise }
+    })
+    and person.attempts == own.attempts + other.attempts
+    and person == Record {
+      ..own,
+      attempts: person.attempts,
+      has_talked: own.has_talked or other.has_talked,
+      requested_language: if own.requested_language is none {
+        other.requested_language
+      } else {
+        own.requested_language
+      },
+    }
+    and after.records.size == before.records.size
+    and every id, was in before.records {
+      id == kept
+        or after.records[id] == Record {
+          ..was,
+          household: if before.are_housemates(id, dropped) { own.household } else { was.household },
+          is_merged_away: was.is_merged_away or id == dropped,
+        }
+    }
+}
+
 // Merges two records of one person, which makes one household of both their numbers.
 pub fn Book.merge(edit self, kept: ContactId, dropped: ContactId) {
   require kept < @records.size, dropped < @records.size
@@ -324,6 +355,8 @@ pub fn Book.merge(edit self, kept: ContactId, dropped: ContactId) {
       )
     }
   }
+
+  claim if succeeds { is_merged(old self, self, kept, dropped) }
 
   if @merge_refusal(kept, dropped) is some(refusal) { fail refusal }
 

@@ -85,6 +85,16 @@ test "the record that's kept takes over the callback and the attempts" {
   expect record.attempts == 3 and record.has_talked and record.language() == :spanish
 }
 
+test "if both records have asked for a language, the one that's kept stands" {
+  (kept, dropped) = each((rosa, rosa_again), (rosa_again, rosa))
+  var book = Book(street())
+  book.ring(kept, call_back(30, :spanish))
+  book.ring(dropped, call_back(40, :vietnamese))
+  book.merge(kept, dropped)
+  expect book.records[kept].language() == :spanish
+  expect book.promises.map(promise => promise.callback.language) == [:spanish, :vietnamese]
+}
+
 test "a merge waits until neither household is on a call" {
   var book = Book(street())
   book.start_call("Ann", each(tom, kim))
