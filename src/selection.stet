@@ -40,6 +40,12 @@ spec fn can_ring_fresh(book: Book, contact: Int, volunteer: Volunteer, now: Mome
     and not any promise in book.promises { book.are_housemates(contact, promise.contact) }
 }
 
+// Fresh calls go to whoever has been tried least, and then in the file's order.
+spec fn is_no_later(records: [Record], a: Int, b: Int) -> Bool {
+  records[a].attempts < records[b].attempts
+    or (records[a].attempts == records[b].attempts and a <= b)
+}
+
 pub fn choose(book: Book, volunteer: Volunteer, now: Moment) -> Choice? {
   // Nobody is rung who shares a household with a request not to be called, or with an open call.
   claim if result is some(choice) {
@@ -66,10 +72,26 @@ pub fn choose(book: Book, volunteer: Volunteer, now: Moment) -> Choice? {
     book.promises.has(chosen) and can_keep(book, chosen, volunteer, now)
   }
 
+  // Of two that are due at the same time, the earlier promise is kept first.
+  claim if result is some(:callback(chosen)) {
+    every position, promise in book.promises {
+      if can_keep(book, promise, volunteer, now) and promise.callback.due == chosen.callback.due {
+        book.promises[..position + 1].has(chosen)
+      }
+    }
+  }
+
   // A fresh call follows every rule, and a volunteer is only sent away if there's nobody to ring.
   claim if result is some(:fresh(chosen)) { can_ring_fresh(book, chosen, volunteer, now) }
   claim if result is none {
     every contact in 0..book.records.size { not can_ring_fresh(book, contact, volunteer, now) }
+  }
+
+  // Nobody who could have had the fresh call was ahead of the person who got it.
+  claim if result is some(:fresh(chosen)) {
+    every other in 0..book.records.size {
+      if can_ring_fresh(book, other, volunteer, now) { is_no_later(book.records, chosen, other) }
+    }
   }
 
   var blocked = unreachable_households(book)
@@ -121,17 +143,27 @@ fn needs_a_call(record: Record) -> Bool {
   not record.is_merged_away and not record.has_talked and record.attempts < max_attempts
 }
 
+fn is_candidate(record: Record, volunteer: Volunteer, blocked: Set<Number>) -> Bool {
+  needs_a_call(record) and volunteer.speaks(record.language()) and not blocked.has(record.household)
+}
+
 // A tie goes to the earlier record. The old queue has the same order, so the two only differ where
 // their rules do.
 fn least_tried(records: [Record], volunteer: Volunteer, blocked: Set<Number>) -> ContactId? {
+  claim if result is some(chosen) {
+    chosen < records.size and is_candidate(records[chosen], volunteer, blocked)
+  }
+
+  claim every id, record in records {
+    if is_candidate(record, volunteer, blocked) {
+      result is some(chosen) and is_no_later(records, chosen, id)
+    }
+  }
+
   var best: ContactId? = none
   for id, record in records {
     if best is some(chosen) and records[chosen].attempts <= record.attempts { continue }
-    if needs_a_call(record)
-        and volunteer.speaks(record.language())
-        and not blocked.has(record.household) {
-      best = id
-    }
+    if is_candidate(record, volunteer, blocked) { best = id }
   }
 
   best
