@@ -25,9 +25,18 @@ pub data Turn {
 
 pub fn Turn.differs(self) -> Bool { @old_pick.contact != @new_pick.contact }
 
-pub type Shadow { lead: Version, queue: OldQueue, book: Book, referee: Referee }
+pub type Shadow { lead: Version, queue: OldQueue, pub readonly book: Book, referee: Referee }
   // While the new selection leads, no household is ever with two volunteers.
   claim if @lead is :new { @book.has_one_volunteer_per_household() }
+
+  // The lead never changes, and whoever is covered by a request not to be called stays covered.
+  claim every method {
+    @lead == old @lead
+      and @book.records.size == (old @book).records.size
+      and every id in 0..@book.records.size {
+        if (old @book).is_stopped(id) { @book.is_stopped(id) }
+      }
+  }
 
 pub table WrongAnswer | message: LogLine {
   misnumbered         | "its records aren't numbered in order"
@@ -37,6 +46,8 @@ pub table WrongAnswer | message: LogLine {
 
 // The contact records are the queue's, which mustn't have been used yet.
 pub fn Shadow.new(take queue: OldQueue, lead: Version) -> Shadow {
+  claim if succeeds { result.lead == lead }
+
   contacts = queue.contacts()
   for position, contact in contacts {
     if contact.id != position { fail WrongAnswer.misnumbered }
@@ -100,6 +111,16 @@ fn households_named(history: History, picks: [Pick]) -> List<Household> {
 }
 
 pub fn Shadow.report(edit self, volunteer: Str, outcome: Outcome, now: Moment) {
+  claim if succeeds { book.is_reported(old @book, @book, volunteer, outcome, now) }
+  claim if succeeds and outcome is :do_not_call {
+    every call in (old @book).calls {
+      if call.volunteer == volunteer { @book.is_stopped(call.contact) }
+    }
+  }
+
+  // It's only refused if the volunteer has no call.
+  claim (fails book.NotOnACall(_)) == ((old @book).call_of(volunteer) is none)
+
   contact = @book.calls[@book.call_of(volunteer) else fail book.NotOnACall {}].contact
   @book.report(volunteer, outcome, now)
   @queue.report(volunteer, outcome, now)
@@ -108,12 +129,34 @@ pub fn Shadow.report(edit self, volunteer: Str, outcome: Outcome, now: Moment) {
 
 // Records a request not to be called that came to the office.
 pub fn Shadow.write_in(edit self, contact: ContactId, now: Moment) {
+  claim @book.is_stopped(contact)
+  claim book.stops_only((old @book).stopped, @book.stopped, @book.records[contact].number)
+  claim @book.records == (old @book).records
+    and @book.calls == (old @book).calls
+    and @book.promises == (old @book).promises
+
   @book.stop_calling(contact)
   @queue.stop_calling(contact)
   @referee.witness(Entry { at: now, contact, event: :wrote_in })
 }
 
 pub fn Shadow.merge(edit self, kept: ContactId, dropped: ContactId, now: Moment) {
+  claim if succeeds { book.is_merged(old @book, @book, kept, dropped) }
+  claim if fails book.MergeRefusal(_) { identical(@book, old @book) }
+  claim (fails book.MergeRefusal(_))
+    == (kept == dropped or any id in [kept, dropped] {
+      (old @book).records[id].is_merged_away or (old @book).is_on_a_call(id)
+    })
+
+  // A request from either household now covers both.
+  claim if succeeds and ((old @book).is_stopped(kept) or (old @book).is_stopped(dropped)) {
+    every id in 0..@book.records.size {
+      if (old @book).are_housemates(id, kept) or (old @book).are_housemates(id, dropped) {
+        @book.is_stopped(id)
+      }
+    }
+  }
+
   @book.merge(kept, dropped)
   @queue.merge(kept, dropped)
   @referee.witness(Entry { at: now, contact: dropped, event: :merged_into(kept) })
@@ -121,7 +164,20 @@ pub fn Shadow.merge(edit self, kept: ContactId, dropped: ContactId, now: Moment)
 
 // Ends the calls that nobody reported, and checks that both versions still have the same records.
 pub fn Shadow.close_evening(edit self, now: Moment) {
-  for call in copy @book.calls { @report(call.volunteer, :unfinished, now) }
+  // No household is left on a call, none is shut out, and no callback is lost.
+  claim if succeeds {
+    @book.calls.is_empty()
+      and identical(@book.stopped, (old @book).stopped)
+      and @book.promises == (old @book).promises
+  }
+
+  for done, call in copy @book.calls {
+    invariant @book.calls == (old @book).calls[done..]
+    invariant identical(@book.stopped, (old @book).stopped)
+    invariant @book.promises == (old @book).promises
+
+    @report(call.volunteer, :unfinished, now)
+  }
 
   on_file = @contacts().filter(contact => is_on_file(@book.records, contact.id))
   if @queue.contacts() != on_file { fail WrongAnswer.other_records }
