@@ -92,6 +92,12 @@ pub spec fn Book.is_on_a_call(self, contact: Int) -> Bool {
   any call in @calls { @are_housemates(contact, call.contact) }
 }
 
+pub spec fn Book.is_with_another(self, contact: Int, volunteer: Str) -> Bool {
+  any call in @calls {
+    call.volunteer != volunteer and @are_housemates(contact, call.contact)
+  }
+}
+
 pub spec fn Book.has_one_volunteer_per_household(self) -> Bool {
   every i in 0..@calls.size {
     every j in 0..i { not @are_housemates(@calls[i].contact, @calls[j].contact) }

@@ -1,11 +1,11 @@
 // Runs the two versions side by side. Both choose on every request, one of them leads and has its
 // choice rung, and both hear what happened. So they always choose from the same past.
-import ./book { Book, is_on_file }
+import ./book { Book, Call, Promise, is_on_file }
 import ./campaign { Callback, Contact, ContactId, Outcome, Volunteer }
 import ./history { Entry, History, Household }
 import ./old_queue { OldQueue }
 import ./referee { Fault, Referee }
-import ./selection
+import ./selection { can_ring_fresh }
 
 pub type Version = old | new
 
@@ -64,6 +64,84 @@ pub fn Shadow.ask(edit self, volunteer: Volunteer, now: Moment) -> Turn {
   // While the new selection leads, nobody is rung who's covered by a request not to be called.
   claim if succeeds and @lead is :new and result.rung is some(contact) {
     contact < @book.records.size and not @book.is_stopped(contact)
+  }
+
+  // Whichever version leads, the new one's pick is never covered by a request, or with another
+  // volunteer.
+  claim if succeeds and result.new_pick.contact is some(contact) {
+    is_on_file((old @book).records, contact)
+      and not (old @book).is_stopped(contact)
+      and not (old @book).is_with_another(contact, volunteer.name)
+  }
+
+  // A due callback comes first, even if it's the call that this volunteer has just given up on.
+  claim if succeeds {
+    every promise in (old @book).promises {
+      if promise.callback.due <= now
+          and volunteer.languages.has(promise.callback.language)
+          and not (old @book).is_stopped(promise.contact)
+          and not (old @book).is_with_another(promise.contact, volunteer.name) {
+        result.callback is some(kept) and kept.due <= promise.callback.due
+      }
+    }
+  }
+
+  claim if succeeds and result.callback is some(callback) {
+    result.new_pick.contact is some(contact)
+      and (old @book).promises.has(Promise { contact, callback })
+      and callback.due <= now
+      and volunteer.languages.has(callback.language)
+  }
+
+  // The volunteer is only sent away if there's nobody to ring.
+  claim if succeeds and result.new_pick.contact is none {
+    every contact in 0..@book.records.size {
+      not can_ring_fresh(old @book, contact, volunteer, now)
+    }
+  }
+
+  // All else that's claimed of `choose` holds here too. It sees the book once the volunteer's last
+  // call is closed, and after that the book only gains the call that's rung.
+  claim if succeeds {
+    any selection.choose(seen, asker, time) returned choice {
+      asker == volunteer
+        and time == now
+        and (match choice {
+          none => result.new_pick.contact is none and result.callback is none
+          some(:fresh(contact)) => result.new_pick.contact == contact and result.callback is none
+          some(:callback(promise)) => {
+            result.new_pick.contact == promise.contact and result.callback == promise.callback
+          }
+        })
+        and (if (old @book).call_of(volunteer.name) is none {
+          identical(seen, old @book)
+        } else {
+          book.is_reported(old @book, seen, volunteer.name, :unfinished, now)
+        })
+        and @book.records == seen.records
+        and @book.promises == seen.promises
+        and identical(@book.stopped, seen.stopped)
+        and if result.rung is some(contact) {
+          @book.calls == seen.calls + [Call { volunteer: volunteer.name, contact }]
+        } else {
+          @book.calls == seen.calls
+        }
+    }
+  }
+
+  claim if succeeds {
+    result.rung == if @lead is :new { result.new_pick.contact } else { result.old_pick.contact }
+  }
+
+  // The referee's verdict on the new pick is passed on. No test can show that, since it's never a
+  // fault.
+  claim if succeeds {
+    any Referee.judge(_, choice, asker, time) returned faults {
+      choice == result.new_pick.contact
+        and asker == volunteer
+        and time == now
+        and faults == result.new_pick.faults
+    }
   }
 
   if @book.call_of(volunteer.name) is not none { @report(volunteer.name, :unfinished, now) }
