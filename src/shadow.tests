@@ -1,5 +1,7 @@
 import ./campaign { Language }
 import ./helpers { ann, at, ben, call_back, cruz, kim, luis, omar, rosa, rosa_again, street, tom }
+import ./history { Event }
+import ./model { Model }
 import ./old_queue { Legacy }
 import ./referee { Rule }
 
@@ -120,5 +122,109 @@ test "whatever happens, the referee finds no fault in the new selection" (
         minutes += 22 * 60
       }
     }
+  }
+}
+
+// Gives each event to a Shadow and to the model, and keeps a log of them all.
+type Comparison { shadow: Shadow, model: Model, log: List<Entry> = [] }
+
+fn Comparison.expect_event(edit self, contact: ContactId, event: Event, now: Moment) {
+  @model.hear(contact, event, now)
+  @log.push(Entry { at: now, contact, event })
+}
+
+fn Comparison.expect_report(edit self, volunteer: Str, outcome: Outcome, now: Moment) {
+  if @model.call_of(volunteer) is some(contact) {
+    @expect_event(contact, :reported(volunteer, outcome), now)
+  }
+}
+
+fn Comparison.household_of(self, contact: ContactId) -> Household {
+  members = @model.housemates(contact)
+  Household { members, entries: @log.filter(entry => members.has(entry.contact)) }
+}
+
+fn Comparison.ask(edit self, volunteer: Volunteer, now: Moment) {
+  @expect_report(volunteer.name, :unfinished, now)
+  turn = @shadow.ask(volunteer, now)
+  expect turn.at == now and turn.volunteer == volunteer
+  expect turn.new_pick == Pick { contact: @model.next_for(volunteer, now), faults: [] }
+  expect turn.callback == @model.next_callback(volunteer, now).map(owed => owed.1)
+  expect turn.old_pick.broken() == @model.broken_by(turn.old_pick.contact, volunteer, now)
+
+  for pick in [turn.old_pick, turn.new_pick] {
+    if pick.contact is some(contact) { expect turn.households.has(@household_of(contact)) }
+    for entry in pick.faults.filter_map(fault => fault.evidence) {
+      expect turn.households.has(@household_of(entry.contact))
+    }
+  }
+
+  if turn.rung is some(contact) { @expect_event(contact, :given_to(volunteer.name), now) }
+}
+
+fn Comparison.report(edit self, volunteer: Str, outcome: Outcome, now: Moment) {
+  if @model.call_of(volunteer) is none {
+    expect @shadow.report(volunteer, outcome, now) fails book.NotOnACall {}
+  } else {
+    @shadow.report(volunteer, outcome, now)
+    @expect_report(volunteer, outcome, now)
+  }
+}
+
+fn Comparison.merge(edit self, kept: ContactId, dropped: ContactId, now: Moment) {
+  if kept == dropped or not [kept, dropped].all(id => @model.on_file().has(id)) {
+    expect @shadow.merge(kept, dropped, now) fails book.MergeRefusal(:not_two_records)
+  } else if [kept, dropped].any(id => @model.is_on_a_call(id)) {
+    expect @shadow.merge(kept, dropped, now) fails book.MergeRefusal(:on_a_call)
+  } else {
+    @shadow.merge(kept, dropped, now)
+    @expect_event(dropped, :merged_into(kept), now)
+  }
+}
+
+fn Comparison.close_evening(edit self, now: Moment) {
+  for call in copy @shadow.book.calls { @expect_report(call.volunteer, :unfinished, now) }
+  @shadow.close_evening(now)
+}
+
+// The referee is asked about every choice, and not just those that a version happens to make.
+fn Comparison.check_referee(self, volunteer: Volunteer, now: Moment) {
+  choices: List<ContactId?> = [none] + @model.on_file().map(id => some(id))
+  for choice in choices {
+    expect @shadow.judged(choice, volunteer, now).broken()
+      == @model.broken_by(choice, volunteer, now)
+  }
+}
+
+test "whatever happens, the new selection, the referee and the histories agree with the model" (
+  lead: Version,
+  omar_speaks: Language,
+  steps: List<Step>,
+) {
+  volunteers = [ann, cruz, Volunteer { name: "Dao", languages: Language.all }]
+  var contacts = street(), minutes = 0
+  contacts[omar].language = omar_speaks
+  var both = Comparison { shadow: Shadow(OldQueue.open(contacts), lead), model: Model(contacts) }
+  for step in steps {
+    now = at(minutes)
+    if step is :ask(who) | :ring(who, _) { both.ask(volunteers[who], now) }
+    match step {
+      :ask(_) => {}
+      :ring(who, result) | :report(who, result) => {
+        both.report(volunteers[who].name, outcome_of(result, minutes), now)
+      }
+      :write_in(person) => {
+        both.shadow.write_in(person, now)
+        both.expect_event(person, :wrote_in, now)
+      }
+      :merge(kept, dropped) => both.merge(kept, dropped, now)
+      :wait(delay) => minutes += delay
+      :next_evening => {
+        both.close_evening(now)
+        minutes += 22 * 60
+      }
+    }
+
+    for volunteer in volunteers { both.check_referee(volunteer, at(minutes)) }
   }
 }

@@ -1,0 +1,146 @@
+// A slow, plain statement of the rules in NOTES.md, for tests to compare with. It shares no code
+// with the book, the selection or the referee, and mustn't come to.
+import ./campaign { Callback, Contact, ContactId, Language, Outcome, Volunteer }
+import ./history { Event }
+import ./referee { Rule }
+
+// Each person has their own copy of whatever is true of their household.
+data Person {
+  housemates: List<ContactId>,  // In the file's order, and including this person.
+  language: Language,
+  has_chosen_language: Bool = false,
+  is_on_file: Bool = true,
+  has_talked: Bool = false,
+  attempts: Int = 0,
+  is_stopped: Bool = false,
+  rests_until: Moment = Moment.epoch(),
+}
+
+pub type Model {
+  people: List<Person>,
+  calls: Map<Text, ContactId> = Map(),
+  owed: List<(ContactId, Callback)> = [],  // In the order that they were promised.
+}
+
+pub fn Model.new(contacts: [Contact]) -> Model {
+  digits = contacts.map(contact => {
+    copy contact.phone.bytes.filter(byte => byte.is_digit()).last_items(10)
+  })
+
+  Model {
+    people: contacts.map(contact => Person {
+      housemates: contacts.map(other => other.id).filter(id => digits[id] == digits[contact.id]),
+      language: contact.language,
+    }),
+  }
+}
+
+pub fn Model.on_file(self) -> List<ContactId> {
+  List.filled_by(@people.size, id => ContactId(id)).filter(id => @people[id].is_on_file)
+}
+
+pub fn Model.housemates(self, contact: ContactId) -> List<ContactId> { @people[contact].housemates }
+
+pub fn Model.call_of(self, volunteer: Str) -> ContactId? { try @calls.get(volunteer) }
+
+pub fn Model.hear(edit self, contact: ContactId, event: Event, now: Moment) {
+  match event {
+    :given_to(volunteer) => @calls[volunteer] = contact
+    :reported(volunteer, outcome) => {
+      _ = @calls.swap_remove(volunteer)
+      @end_call(contact, outcome, now)
+    }
+    :wrote_in => for id in @housemates(contact) { @people[id].is_stopped = true }
+    :merged_into(kept) => @merge(kept, contact)
+  }
+}
+
+fn Model.end_call(edit self, contact: ContactId, outcome: Outcome, now: Moment) {
+  is_reached = outcome is :talked | :call_back(_) | :do_not_call
+  for id in @housemates(contact) {
+    edit person = @people[id]
+    person.rests_until = max(person.rests_until, now + if is_reached { 20h } else { 1h })
+    if outcome is :do_not_call { person.is_stopped = true }
+  }
+
+  if is_reached { @owed.retain(((id, _)) => id != contact) }
+  if outcome is :no_answer {
+    @owed.retain(((id, callback)) => id != contact or now < callback.due)
+  }
+
+  @people[contact].attempts += 1
+  if outcome is :talked { @people[contact].has_talked = true }
+  if outcome is :call_back(callback) {
+    @owed.push((contact, callback))
+    @people[contact].language = callback.language
+    @people[contact].has_chosen_language = true
+  }
+}
+
+fn Model.merge(edit self, kept: ContactId, dropped: ContactId) {
+  (own, other) = (copy @people[kept], copy @people[dropped])
+  joined = Set.of(own.housemates + other.housemates).keys().sorted()
+  for id in joined {
+    @people[id].housemates = joined
+    @people[id].is_stopped = own.is_stopped or other.is_stopped
+    @people[id].rests_until = max(own.rests_until, other.rests_until)
+  }
+
+  @people[dropped].is_on_file = false
+  @people[kept].attempts += other.attempts
+  if other.has_talked { @people[kept].has_talked = true }
+  if other.has_chosen_language and not own.has_chosen_language {
+    @people[kept].language = other.language
+    @people[kept].has_chosen_language = true
+  }
+
+  @owed = @owed.map(((id, callback)) => (if id == dropped { kept } else { id }, callback))
+}
+
+pub fn Model.is_on_a_call(self, contact: ContactId) -> Bool {
+  @calls.any((_, rung) => @people[contact].housemates.has(rung))
+}
+
+fn Model.due_for(self, volunteer: Volunteer, now: Moment) -> List<(ContactId, Callback)> {
+  @owed.filter(
+    ((_, callback)) => callback.due <= now and volunteer.languages.has(callback.language)
+  )
+}
+
+// Returns the callback that this volunteer has to make next, if there is one.
+pub fn Model.next_callback(self, volunteer: Volunteer, now: Moment) -> (ContactId, Callback)? {
+  due = @due_for(volunteer, now).sorted_by(((_, callback)) => callback.due)
+  try due.first_where(((id, _)) => not @people[id].is_stopped and not @is_on_a_call(id))
+}
+
+// Returns the rules that a choice would break, in the order of their table.
+pub fn Model.broken_by(self, choice: ContactId?, volunteer: Volunteer, now: Moment) -> List<Rule> {
+  has_callback = @next_callback(volunteer, now) is not none
+  contact = choice else return if has_callback { [:callbacks_first] } else { [] }
+  person = @people[contact]
+  is_fresh = not @due_for(volunteer, now).any(((id, _)) => id == contact)
+  Rule.all.filter(rule => match rule {
+    :do_not_call => person.is_stopped
+    :one_volunteer => @is_on_a_call(contact)
+    :callbacks_first => is_fresh and has_callback
+    :language => is_fresh and not volunteer.languages.has(person.language)
+    :promised_time => is_fresh and @owed.any(((id, _)) => person.housemates.has(id))
+    :cooling_off => is_fresh and now < person.rests_until
+  })
+}
+
+// Returns the one right choice, which is none only if there's nobody to ring.
+pub fn Model.next_for(self, volunteer: Volunteer, now: Moment) -> ContactId? {
+  if @next_callback(volunteer, now) is some((contact, _)) { return contact }
+  for attempts in 0..3 {
+    for id in @on_file() {
+      if @people[id].attempts == attempts
+          and not @people[id].has_talked
+          and @broken_by(id, volunteer, now).is_empty() {
+        return id
+      }
+    }
+  }
+
+  none
+}
