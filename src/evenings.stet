@@ -31,15 +31,29 @@ fn time_of(evening: Int, minute: Int) -> Moment {
 // A volunteer's place for one evening. When they're next free, they report and then ask again.
 data Seat { volunteer: Volunteer, free_at: Int = 0, to_report: Outcome? = none }
 
+spec fn reports_in_time(seat: Seat, minute: Int) -> Bool {
+  seat.to_report is none or minute <= seat.free_at < calling_minutes + longest_call_minutes
+}
+
 // The office's work, which goes on during the calls.
 type Task = merge(Duplicate) | write_in(ContactId)
 data Errand { at: Moment, task: Task }
 
-// The errands are those still to do, latest first.
+// The errands are those still to do.
 type Player { rng: Rng, town: Town, shadow: Shadow, errands: List<Errand> }
+  claim is_latest_first(@errands)
+
+spec fn is_latest_first(errands: [Errand]) -> Bool {
+  every i in 0..errands.size {
+    every j in 0..i { errands[j].at >= errands[i].at }
+  }
+}
 
 // Passes each request for a number to `on_turn`, with the contact file.
 pub fn play<E>(plan: Plan, on_turn: fn([Contact], Turn) fails E) {
+  claim if succeeds { Shadow.close_evening.calls.size == plan.evenings }
+  claim if succeeds { Shadow.close_evening never failed }
+
   var rng = random.new(plan.seed)
   invented = Town.invent(edit rng, plan.households)
   errands = invent_errands(edit rng, invented, plan.evenings)
@@ -50,19 +64,29 @@ pub fn play<E>(plan: Plan, on_turn: fn([Contact], Turn) fails E) {
     var seats =
       List.filled_by(plan.volunteers, position => Seat { volunteer: town.volunteer(position) })
     for minute in 0..calling_minutes + longest_call_minutes {
+      invariant every seat in seats { reports_in_time(seat, minute) }
+
       player.run_errands(time_of(evening, minute))
-      for edit seat in seats {
+      for position, edit seat in seats {
+        invariant every i in 0..seats.size {
+          reports_in_time(seats[i], if i < position { minute + 1 } else { minute })
+        }
+
         if player.take_turn(edit seat, evening, minute) is some(turn) {
           on_turn(player.shadow.contacts(), turn)
         }
       }
     }
 
+    // Closing the evening would lose any report that was still to come.
+    prove every seat in seats { seat.to_report is none }
     player.shadow.close_evening(time_of(evening, calling_minutes + longest_call_minutes))
   }
 }
 
 fn invent_errands(edit rng: Rng, invented: Town, evenings: EveningCount) -> List<Errand> {
+  claim is_latest_first(result)
+
   var tasks = invented.duplicates.map(duplicate => Task.merge(duplicate))
   for contact in invented.contacts {
     if rng.chance(0.02) { tasks.push(:write_in(contact.id)) }
@@ -77,8 +101,34 @@ fn invent_errands(edit rng: Rng, invented: Town, evenings: EveningCount) -> List
 }
 
 fn Player.run_errands(edit self, now: Moment) {
+  // A request not to be called takes effect once it has come, and isn't lost before then.
+  claim if succeeds {
+    every errand in old @errands {
+      if errand.at > now {
+        @errands.has(errand)
+      } else if errand.task is :write_in(contact) {
+        contact < @shadow.book.records.size and @shadow.book.is_stopped(contact)
+      }
+    }
+  }
+
   var put_off = List<Errand>()
   while @errands.last() is some(errand) and errand.at <= now {
+    invariant @errands.is_prefix_of(old @errands)
+    invariant every i in @errands.size..(old @errands).size {
+      spec done = (old @errands)[i]
+      done.at <= now
+        and if done.task is :write_in(contact) {
+          contact < @shadow.book.records.size and @shadow.book.is_stopped(contact)
+        }
+    }
+
+    invariant every i, waiting in put_off {
+      waiting.at <= now
+        and (every later in @errands { waiting.at <= later.at })
+        and every j in 0..i { put_off[j].at <= waiting.at }
+    }
+
     match errand.task {
       :write_in(contact) => @shadow.write_in(contact, now)
       :merge(duplicate) => @shadow.merge(
@@ -99,6 +149,24 @@ fn Player.run_errands(edit self, now: Moment) {
 
 // Returns none unless the volunteer asks for a number in this minute.
 fn Player.take_turn(edit self, edit seat: Seat, evening: Int, minute: Int) -> Turn? {
+  // A volunteer who is free makes their report first, however late it is.
+  claim if succeeds and minute >= (old seat).free_at and (old seat).to_report is some(outcome) {
+    any Shadow.report(_, name, reported, time) returned _ {
+      name == seat.volunteer.name and reported == outcome and time == time_of(evening, minute)
+    }
+  }
+
+  claim if minute < (old seat).free_at { seat == old seat }
+
+  // What comes of a new call is kept to be reported, before the evening closes.
+  claim if succeeds {
+    every invent_call returned call { seat.to_report == call.0 }
+  }
+
+  claim if succeeds and minute >= (old seat).free_at and seat.to_report is not none {
+    minute < seat.free_at < calling_minutes + longest_call_minutes
+  }
+
   if minute < seat.free_at { return none }
   now = time_of(evening, minute)
   if seat.to_report.take() is some(outcome) { @shadow.report(seat.volunteer.name, outcome, now) }

@@ -1,3 +1,5 @@
+import ./helpers { contacts_of }
+import ./old_queue { Legacy }
 import ./referee { Rule }
 
 fn turns_of(plan: Plan) -> List<Turn> {
@@ -59,4 +61,67 @@ test "a merge that's refused is tried again once the call has ended" {
   player.shadow.report("Ann", :talked, time_of(0, 2))
   player.run_errands(time_of(0, 3))
   expect player.errands == []
+}
+
+// This repeats the start of `play`, to find out what it was meant to play.
+fn town_and_errands(plan: Plan) -> (Town, List<Errand>) {
+  var rng = random.new(plan.seed)
+  invented = Town.invent(edit rng, plan.households)
+  errands = invent_errands(edit rng, invented, plan.evenings)
+  (invented, errands.reversed())
+}
+
+test "every request that comes to the office is passed on, and so is every merge" {
+  plan = Plan { ..usual, households: 200, seed: each(1, 2), lead: each(Version.all) }
+  (invented, errands) = town_and_errands(plan)
+  requests = errands.filter_map(errand => if errand.task is :write_in(id) { id } else { none })
+  _ = turns_of(plan)
+
+  expect requests.size > 0 and invented.duplicates.size > 0
+  expect Legacy.stop_calling.calls.map(call => call.args.contact) == requests
+  expect Set.of(Legacy.merge.calls.map(call => (call.args.kept, call.args.dropped)))
+    == Set.of(invented.duplicates.map(duplicate => (duplicate.kept, duplicate.dropped)))
+}
+
+test "a request that's reported after the last number is handed out still counts" {
+  var rng = random.new(1)
+  invented = Town.invent(edit rng, 1)
+  both = Shadow(OldQueue.open(invented.contacts), :new)
+  var player = Player { rng, town: invented, shadow: both, errands: [] }
+  everyone = Volunteer { name: "Ann", languages: Language.all }
+  expect player.shadow.ask(everyone, time_of(0, 119)).rung == 0
+
+  minute = each(120, 144)
+  var seat = Seat { volunteer: everyone, free_at: minute, to_report: :do_not_call }
+  expect player.take_turn(edit seat, 0, minute) is none
+  expect player.shadow.ask(everyone, time_of(9, 0)).new_pick.contact is none
+}
+
+test "each evening hands out numbers from 18:00 to 20:00, and has no call open after 20:25" {
+  turns = turns_of(Plan { ..usual, households: 200, volunteers: 30 })
+  minutes = turns.map(turn => turn.at.seconds() / 60)
+  expect Set.of(minutes.map(minute => minute / (24 * 60))) == Set.of([0, 1, 2])
+  expect minutes.map(minute => minute % (24 * 60)).min() == 18 * 60
+  expect minutes.map(minute => minute % (24 * 60)).max() == 20 * 60 - 1
+
+  reports = Legacy.report.calls.map(call => call.args.now.seconds() / 60 % (24 * 60))
+  expect reports.size == turns.count(turn => turn.rung is not none)
+  expect reports.max() == 20 * 60 + 25
+}
+
+test "a volunteer who is sent away asks again in 15 minutes" {
+  turns = turns_of(Plan { ..usual, households: 1, volunteers: 1, evenings: 1 })
+  expect turns[turns.size - 2].rung is none
+  for i in 1..turns.size {
+    if turns[i - 1].rung is none { expect turns[i].at - turns[i - 1].at == 15m }
+  }
+}
+
+test "the two versions' records are compared at the end of every evening" {
+  _ = turns_of(usual)
+  expect Legacy.contacts.calls.size == 1 + usual.evenings
+
+  Legacy.contacts.answer_next(town_and_errands(usual).0.contacts)
+  Legacy.contacts.answer_next(contacts_of([]))
+  expect turns_of(usual) fails shadow.WrongAnswer(:other_records)
 }
