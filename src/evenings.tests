@@ -1,4 +1,5 @@
 import ./helpers { contacts_of }
+import ./model { Model }
 import ./old_queue { Legacy }
 import ./referee { Rule }
 
@@ -124,4 +125,63 @@ test "the two versions' records are compared at the end of every evening" {
   Legacy.contacts.answer_next(town_and_errands(usual).0.contacts)
   Legacy.contacts.answer_next(contacts_of([]))
   expect turns_of(usual) fails shadow.WrongAnswer(:other_records)
+}
+
+type Heard =
+  | asked
+  | given(volunteer: Text, ContactId)
+  | reported(volunteer: Text, Outcome, Moment)
+  | wrote_in(ContactId)
+  | merged(kept: ContactId, dropped: ContactId)
+
+// Returns all that the old queue was told, in order. That owes nothing to the book or the history.
+fn heard_by_python() -> List<Heard> {
+  var heard = Legacy.choose.calls.map(call => (call.start_index, Heard.asked))
+  for call in Legacy.start_call.calls {
+    heard.push((call.start_index, :given(call.args.volunteer, call.args.contact)))
+  }
+
+  for call in Legacy.report.calls {
+    heard.push((call.start_index, :reported(call.args.volunteer, call.args.outcome, call.args.now)))
+  }
+
+  for call in Legacy.stop_calling.calls {
+    heard.push((call.start_index, :wrote_in(call.args.contact)))
+  }
+
+  for call in Legacy.merge.calls {
+    heard.push((call.start_index, :merged(call.args.kept, call.args.dropped)))
+  }
+
+  heard.sorted_by(((index, _)) => index).map(((_, event)) => event)
+}
+
+test "on whole evenings, each new choice and each verdict is the model's" (
+  seed: Int,
+  lead: Version,
+  volunteers: Few,
+  households: Street,
+) {
+  plan = Plan { seed, evenings: 3, households, volunteers, lead }
+  var turns = turns_of(plan).reversed(), model = Model(town_and_errands(plan).0.contacts)
+  any_time = Moment.epoch()
+  for heard in heard_by_python() {
+    match heard {
+      :asked => {
+        turn = turns.pop() else panic("a request for a number wasn't passed on")
+        expect turn.new_pick.contact == model.next_for(turn.volunteer, turn.at)
+        expect turn.old_pick.faults.map(fault => fault.rule)
+          == model.broken_by(turn.old_pick.contact, turn.volunteer, turn.at)
+      }
+      :given(volunteer, contact) => model.hear(contact, :given_to(volunteer), any_time)
+      :reported(volunteer, outcome, now) => {
+        contact = model.call_of(volunteer) else panic("{volunteer} has no call to report")
+        model.hear(contact, :reported(volunteer, outcome), now)
+      }
+      :wrote_in(contact) => model.hear(contact, :wrote_in, any_time)
+      :merged(kept, dropped) => model.hear(dropped, :merged_into(kept), any_time)
+    }
+  }
+
+  expect turns == []
 }
