@@ -9,7 +9,7 @@ import system
 import ./book
 import ./campaign
 import ./evenings { EveningCount, Plan, VolunteerCount }
-import ./shadow { Version }
+import ./shadow { Shadow, Version }
 import ./tally { Tally }
 import ./town { HouseholdCount }
 import ./transcript
@@ -27,6 +27,10 @@ data Options {
 Options is cli.Cli { lead as "--lead" }
 
 fn run(options: Options) -> Tally {
+  claim if succeeds {
+    result.is_new_faultless() == every Shadow.ask returned turn { turn.new_pick.faults.is_empty() }
+  }
+
   Options { seed, evenings: count, households, volunteers, lead } = options
   var totals = Tally()
   io.with_stdout(print => {
@@ -45,6 +49,13 @@ fn run(options: Options) -> Tally {
 }
 
 fn main() -> u8 {
+  // A run only looks clean if it finished, and the referee found no fault in the new selection.
+  claim (result == 1) == any run returned totals { not totals.is_new_faultless() }
+  claim if run failed { result == 3 }
+  claim every run returned totals {
+    result == if totals.is_new_faultless() { 0 } else { 1 }
+  }
+
   options = cli.read<Options>("who-next") catch e { return cli.report(e) }
   totals = run(options) catch e {
     message = match e {

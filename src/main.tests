@@ -1,6 +1,7 @@
 // These run the real main, with the real Python.
+import glue { LibraryError }
 import system { FakeEnv, FakeLog, FakeStdout }
-import ./helpers { ann, at, contacts_of, rosa }
+import ./helpers { ann, at, contacts_of, rosa, street }
 import ./old_queue { Legacy }
 import ./referee { Fault }
 import ./shadow { Pick, Turn }
@@ -46,6 +47,21 @@ test "a wrong answer from the old queue ends the run" {
 test "so does a record that has no number" {
   Legacy.contacts.answer_next(contacts_of([("Al", "Wu", "none")]))
   expect main() == 3 and Log.lines == ["who-next: record #0 has no ten-digit phone number"]
+}
+
+test "so do records that differ when an evening closes" {
+  Env.arguments = ["--households", "1"]
+  Legacy.contacts.answer_next(street()[..1])
+  Legacy.contacts.answer_next([])
+  expect main() == 3
+  expect Log.lines == [
+    "who-next: the old queue can't be followed: its records are no longer the ones that it began with",
+  ]
+}
+
+test "so does an exception in Python" {
+  Legacy.report.answer_next(LibraryError { message: "KeyError" })
+  expect main() == 3 and Log.lines == ["who-next: the old queue failed: KeyError"]
 }
 
 test "a fault in the new selection would exit with 1" {

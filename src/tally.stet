@@ -13,6 +13,8 @@ pub type Tally {
 pub fn Tally.new() -> Tally { Tally {} }
 
 pub fn Tally.add(edit self, turn: Turn) {
+  claim @is_new_faultless() == ((old self).is_new_faultless() and turn.new_pick.faults.is_empty())
+
   @requests += 1
   if turn.differs() { @differences += 1 }
   for fault in turn.old_pick.faults { @old_faults.increment(fault.rule) }
