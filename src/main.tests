@@ -23,6 +23,18 @@ test "every differing choice is printed, and then the summary" {
   expect Stdout.out.contains("differed on {differences} of {requests} requests")
 }
 
+test "the output is each request's description, in order, and then the summary of them all" {
+  var expected = "", totals = Tally()
+  plan = Plan { seed: 1, evenings: 3, households: 120, volunteers: 4, lead: :old }
+  evenings.play(plan, (contacts, turn) => {
+    expected += transcript.describe(contacts, turn)
+    totals.add(turn)
+  })
+
+  expect main() == 0
+  expect Stdout.out.utf8_lossy() == expected + totals.summary()
+}
+
 test "a number that's out of range is refused" {
   (option, value) = each(
     ("--evenings", "0"),

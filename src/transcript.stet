@@ -6,6 +6,10 @@ import ./shadow { Pick, Turn }
 
 // Returns nothing if the two versions agree and the referee has no complaint.
 pub fn describe(contacts: [Contact], turn: Turn) -> Text {
+  claim result.is_empty()
+    == (turn.old_pick.contact == turn.new_pick.contact
+      and turn.old_pick.faults.size + turn.new_pick.faults.size == 0)
+
   if not turn.differs() and turn.old_pick.faults.is_empty() and turn.new_pick.faults.is_empty() {
     return ""
   }

@@ -1,6 +1,7 @@
+import ./evenings { Plan }
 import ./helpers { ann, at, ben, call_back, cruz, omar, rosa, rosa_again, street }
 import ./old_queue { OldQueue }
-import ./shadow { Shadow }
+import ./shadow { Shadow, Version }
 
 fn ask(edit both: Shadow, volunteer: campaign.Volunteer, minutes: Int) -> Text {
   turn = both.ask(volunteer, at(minutes))
@@ -74,4 +75,24 @@ test "every other kind of entry" {
   )
 
   expect describe_entry(street(), Entry { at: at(0), contact: rosa, event }) == words
+}
+
+test "on whole evenings, every fault is printed, with each member and entry of its households" {
+  plan = Plan { seed: 3, evenings: 3, households: 40, volunteers: 4, lead: each(Version.all) }
+  evenings.play(plan, (contacts, turn) => {
+    text = describe(contacts, turn)
+    faults = turn.old_pick.faults + turn.new_pick.faults
+    if faults.is_empty() and turn.old_pick.contact == turn.new_pick.contact { return }
+    expect text.count("WRONG: ") == faults.size
+    for fault in faults { expect text.contains("WRONG: {fault.rule.breach}") }
+
+    members = turn.households.flat_map(household => household.members)
+    for member in members {
+      expect text.contains(" #{member}, {contacts[member].phone}, ")
+    }
+
+    entries = turn.households.flat_map(household => household.entries)
+    expect text.lines().filter(line => line.starts_with("    day ")).map(line => Text(line))
+      == entries.map(entry => "    {clock(entry.at)}  {describe_entry(contacts, entry)}")
+  })
 }
