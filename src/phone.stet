@@ -4,6 +4,13 @@ pub type Number = distinct Int
 
 // Returns none unless there are ten digits, which may follow the country code 1.
 pub fn parse(spelling: Str) -> Number? {
+  // Only the last ten digits count, so punctuation and the country code can't split a household.
+  spec typed = spelling.bytes.filter(byte => byte.is_digit())
+  claim if result is some(number) {
+    (typed.size == 10 or (typed.size == 11 and typed[0] == '1'))
+      and parsed_int(typed[typed.size - 10..]) == Int(number)
+  }
+
   digits = spelling.bytes.filter(byte => byte.is_digit())
   national = if digits.size == 11 { try digits.strip_prefix("1") } else { digits[..] }
   if national.size != 10 { return none }
@@ -16,3 +23,16 @@ test "every spelling of a number is the same number" {
 }
 
 expect parse(each("", "none", "555-0100", "+4 202 555 0100", "202-555-0100 x12")) is none
+
+type TenDigits = Int where 0 <= it <= 9_999_999_999
+
+test "any ten digits are a number, whatever is typed between them" (
+  digits: TenDigits,
+  has_country_code: Bool,
+  filler: Text,
+) {
+  gap = filler.bytes.filter(byte => byte is not '0'..='9').utf8_lossy()
+  var spelling = if has_country_code { "+1" } else { "" }
+  for digit in digits.zero_pad(10).chars { spelling += "{gap}{digit}" }
+  expect parse(spelling) == Number(digits)
+}
