@@ -95,6 +95,7 @@ test "a request that's reported after the last number is handed out still counts
   minute = each(120, 144)
   var seat = Seat { volunteer: everyone, free_at: minute, to_report: :do_not_call }
   expect player.take_turn(edit seat, 0, minute) is none
+  expect player.shadow.book.calls == []
   expect player.shadow.ask(everyone, time_of(9, 0)).new_pick.contact is none
 }
 

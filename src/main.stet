@@ -31,6 +31,11 @@ fn run(options: Options) -> Tally {
     result.is_new_faultless() == every Shadow.ask returned turn { turn.new_pick.faults.is_empty() }
   }
 
+  // Every request is described, even one where both versions are wrong, which no test can cause.
+  claim if succeeds {
+    after Shadow.ask returned asked { transcript.describe(turn: asked) called }
+  }
+
   Options { seed, evenings: count, households, volunteers, lead } = options
   var totals = Tally()
   io.with_stdout(print => {

@@ -92,3 +92,15 @@ test "the whole household cools off" {
   expect referee.broken(tom, ann, minutes - 1) == [:cooling_off]
   expect referee.broken(tom, ann, minutes) == []
 }
+
+test "the evidence is the callback that's longest overdue, and the call that's cooling off" {
+  var referee = new_referee()
+  referee.see_call(kim, call_back(50))
+  referee.see_call(omar, call_back(40), 1)
+  referee.see_call(rosa, :no_answer, 2)
+  referee.see_call(tom, :no_answer, 70)
+  expect referee.judge(luis, ann, at(80)).map(fault => fault.evidence) == [
+    Entry { at: at(1), contact: omar, event: :reported("Ann", call_back(40)) },
+    Entry { at: at(70), contact: tom, event: :reported("Ann", :no_answer) },
+  ]
+}

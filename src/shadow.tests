@@ -54,6 +54,27 @@ test "an unreported call ends when its volunteer asks again, or when the evening
   expect shadow.ask(ben, at(65)).rung == luis
 }
 
+test "the old queue is asked, and told of the call, with the request's own volunteer and time" {
+  var shadow = shadow_of_street(each(Version.all))
+  _ = shadow.ask(ann, at(3))
+  turn = shadow.ask(cruz, at(7))
+  expect last Legacy.choose(volunteer: cruz, now: at(7)) returned turn.old_pick.contact
+  started = Legacy.start_call.calls[1].args
+  expect started.volunteer == "Cruz" and started.contact == turn.rung and started.now == at(7)
+}
+
+test "a household that only a fault names is shown too" {
+  promise = Entry { at: at(0), contact: omar, event: :reported("Ann", call_back(30)) }
+  passing_over = Pick {
+    contact: tom,
+    faults: [Fault { rule: :callbacks_first, evidence: promise }],
+  }
+
+  expect households_named(History(street()), [passing_over, Pick { contact: kim, faults: [] }])
+      .map(household => household.members[0])
+    == [rosa, kim, omar]
+}
+
 test "a choice that isn't on file is refused" {
   var shadow = shadow_of_street(each(Version.all))
   shadow.merge(rosa, rosa_again, at(0))

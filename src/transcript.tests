@@ -53,12 +53,16 @@ test "a fault is printed even if both versions make the same choice" {
     old_pick: wrong,
     new_pick: wrong,
     callback: none,
-    households: [],
+    households: [rosa, rosa_again, omar].map(member => Household {
+      members: [member],
+      entries: [],
+    }),
     rung: omar,
   }
 
   expect describe(street(), turn).count("WRONG: rings someone in a language they don't speak\n")
     == 2
+  expect describe(street(), turn).count("household: ") == 3
 }
 
 test "every other kind of entry" {
