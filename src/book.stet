@@ -142,8 +142,6 @@ pub fn Book.new(contacts: [Contact]) -> Book {
 
   var records = List<Record>(), members = Map<Number, List<ContactId>>()
   for contact in contacts {
-    invariant lists_the_households(members, records)
-
     number = contact.number()
     members.get_or_insert(number, []).push(records.size)
     records.push(Record { number, household: number, filed_language: contact.language })

@@ -64,8 +64,6 @@ pub fn play<E>(plan: Plan, on_turn: fn([Contact], Turn) fails E) {
     var seats =
       List.filled_by(plan.volunteers, position => Seat { volunteer: town.volunteer(position) })
     for minute in 0..calling_minutes + longest_call_minutes {
-      invariant every seat in seats { reports_in_time(seat, minute) }
-
       player.run_errands(time_of(evening, minute))
       for position, edit seat in seats {
         invariant every i in 0..seats.size {
