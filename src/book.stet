@@ -153,6 +153,10 @@ pub fn Book.new(contacts: [Contact]) -> Book {
 pub fn Record.language(self) -> Language { @requested_language else @filed_language }
 
 pub fn Book.call_of(self, volunteer: Str) -> Int? {
+  // Other claims lean on this function, so it has its own.
+  claim (result is none) == every call in @calls { call.volunteer != volunteer }
+  claim if result is some(position) { @calls[position].volunteer == volunteer }
+
   @calls.find_where(call => call.volunteer == volunteer)
 }
 
