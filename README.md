@@ -40,27 +40,55 @@ The old queue is legacy/callqueue.py. It keeps the contact records, which the ne
 | Cooling off | an hour | an hour, or 20 hours if someone answered |
 
 ## What's proved
-These are about the new selection. Nothing is proved about the Python.
-- It never chooses anyone in a household that has asked not to be called. Everyone on a number is in
-  one household, a merge joins two, and nothing splits one or takes a request back.
-- It never chooses a household that's on a call. While it leads, no household is ever with two
-  volunteers, through any calls, reports and merges.
+Nothing is proved about the Python, or about the referee (src/referee.stet), which judges both
+versions from the history alone. The proofs cover calls that return, and don't rule out a panic.
+
+**The new selection's choice,** on each request that an evening makes, whichever version leads:
+- It's never anyone in a household that has asked not to be called, or that's with another
+  volunteer. While it leads, no household is ever with two volunteers, through any calls, reports and
+  merges.
 - If a callback is due in a language that the volunteer speaks, and those two rules allow it, the
-  volunteer gets a callback, the longest overdue first. A merge loses no callback, and nor does a call
-  to someone else.
+  volunteer gets a callback: the longest overdue, and in a tie the earlier promise.
 - A fresh call is in a language that the volunteer speaks, to a household that isn't cooling off or
-  waiting for a callback. A volunteer is only sent away if these rules, and the limits on repeat calls
-  in NOTES.md, leave nobody to ring.
+  waiting for a callback, and to someone who hasn't talked or had three attempts. It goes to whoever
+  has been tried least, and then in the file's order.
+- A volunteer is only sent away if these rules leave nobody to ring.
+
+**What it remembers:**
+- A phone number that's accepted is read as its last ten digits. Everyone on a number is in one
+  household, a merge joins two and no others, and nothing splits one.
+- A request not to be called, on a call or to the office, stops that number and no other. Nothing
+  else stops a number or takes a request back, and after a merge it covers both households.
+- A report ends that volunteer's call and no other. It counts one attempt, cools the household off
+  for the periods above, and settles or adds only that person's callbacks, as NOTES.md says.
+- A merge loses no callback, attempt, talk or cooling off, and the kept record's requested language
+  stands. It's only refused during a call to either household, or if it doesn't name two records
+  that are on file.
+- Closing an evening ends every call, and loses no callback.
+
+**A run that finishes:**
+- Every report that a volunteer has to make is passed on before the evening closes, and there are as
+  many closings as evenings.
+- When the office runs its errands, every request not to be called that has come by then takes
+  effect, and later ones are kept. That it runs them in time is only tested.
+- The exit code is 1 if the referee found a fault in any of the new selection's choices, and
+  otherwise 0.
+- Every request is put into words, which are only empty if the two choices are the same and neither
+  has a fault. What the words say, and that they're printed, is only tested.
 
 ## What's only tested
-- Reading a phone number's digits, the lengths of cooling off, counting attempts, remembering who has
-  talked and in what language, and when a call settles that person's own callback.
-- Passing each event to both versions, the old queue, the invented evenings and all that's printed.
-- The referee (src/referee.stet), which judges both versions from the history alone, with its own
-  statement of the rules. On generated evenings it has to find no fault in the new selection.
+- The referee. It judges rules 1 to 4 of NOTES.md, and not rule 5, the order of calls or the limits
+  on repeat calls. Its verdicts, and each new choice, are compared with a plain model
+  (src/model.tests) on generated steps and on whole evenings. The model does cover those three.
+- That each household is shown with its whole history, the summary's counts, and all that's printed.
+- That every ten-digit number is accepted, and that no two volunteers have the same name.
+- The old queue, reading the contact records from it, and passing each event to it and the referee.
+- The invented town and evenings: their hours, and that the office's merges are made.
 
-Each run also checks that the old queue only chooses records that are on file, and that both versions
-have the same records at the end of each evening.
+## What's checked as it runs
+The run ends with 3 unless the old queue's records are numbered in order and have ten-digit phone
+numbers, it only chooses records that are on file, and both versions have the same records at the
+end of each evening.
 
 ## Size
 Each request looks through the whole file, and nearly all of the time is Python's. Two evenings of
