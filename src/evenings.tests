@@ -1,4 +1,4 @@
-import ./helpers { contacts_of }
+import ./helpers { ann, contacts_of, omar, rosa, rosa_again, street }
 import ./model { Model }
 import ./old_queue { Legacy }
 import ./referee { Rule }
@@ -64,6 +64,29 @@ test "a merge that's refused is tried again once the call has ended" {
   expect player.errands == []
 }
 
+test "a merge that waited for a call is made before that volunteer's next number" {
+  // Rosa asks not to be called, or doesn't answer, or Ann never says what happened.
+  to_report: Outcome? = each(some(Outcome.do_not_call), some(Outcome.no_answer), none)
+  var rng = random.new(1)
+  invented = Town.invent(edit rng, 20)
+  errands: List<Errand> = [
+    Errand { at: time_of(0, 1), task: :merge(Duplicate { kept: rosa, dropped: rosa_again }) },
+  ]
+  var player = Player {
+    rng,
+    town: invented,
+    shadow: Shadow(OldQueue.open(street()), :new),
+    errands,
+  }
+
+  expect player.shadow.ask(ann, time_of(0, 0)).rung == rosa
+  player.run_errands(time_of(0, 2))
+
+  var seat = Seat { volunteer: ann, free_at: 2, to_report }
+  turn = player.take_turn(edit seat, 0, 2) else panic("Ann is free, so she asks")
+  expect turn.rung == omar
+}
+
 // This repeats the start of `play`, to find out what it was meant to play.
 fn town_and_errands(plan: Plan) -> (Town, List<Errand>) {
   var rng = random.new(plan.seed)
@@ -82,6 +105,12 @@ test "every request that comes to the office is passed on, and so is every merge
   expect Legacy.stop_calling.calls.map(call => call.args.contact) == requests
   expect Set.of(Legacy.merge.calls.map(call => (call.args.kept, call.args.dropped)))
     == Set.of(invented.duplicates.map(duplicate => (duplicate.kept, duplicate.dropped)))
+}
+
+test "a merge that waits for the last evening to close is still made" {
+  plan = Plan { ..usual, seed: 43, evenings: 1, lead: :new }
+  _ = turns_of(plan)
+  expect Legacy.merge.calls.size == town_and_errands(plan).0.duplicates.size
 }
 
 test "a request that's reported after the last number is handed out still counts" {
