@@ -1,6 +1,6 @@
 // Plays invented evenings of calls through a Shadow, a minute at a time.
 import random { Rng }
-import ./book
+import ./book { Book, Call }
 import ./campaign { Callback, Contact, ContactId, Language, Outcome, Volunteer }
 import ./old_queue { OldQueue }
 import ./shadow { Shadow, Turn, Version }
@@ -39,6 +39,26 @@ spec fn reports_in_time(seat: Seat, minute: Int) -> Bool {
 type Task = merge(Duplicate) | write_in(ContactId)
 data Errand { at: Moment, task: Task }
 
+spec fn is_done(book: Book, task: Task) -> Bool {
+  match task {
+    :write_in(contact) => contact < book.records.size and book.is_stopped(contact)
+    :merge(duplicate) => {
+      max(duplicate.kept, duplicate.dropped) < book.records.size
+        and book.are_housemates(duplicate.kept, duplicate.dropped)
+        and book.records[duplicate.dropped].is_merged_away
+    }
+  }
+}
+
+// Only a merge may be put off, and only for an open call to one of its two households.
+spec fn waits_for(book: Book, task: Task, call: Call) -> Bool {
+  task is :merge(duplicate)
+    and max(duplicate.kept, duplicate.dropped) < book.records.size
+    and call.contact < book.records.size
+    and (book.are_housemates(duplicate.kept, call.contact)
+      or book.are_housemates(duplicate.dropped, call.contact))
+}
+
 // The errands are those still to do.
 type Player { rng: Rng, town: Town, shadow: Shadow, errands: List<Errand> }
   claim is_latest_first(@errands)
@@ -49,23 +69,45 @@ spec fn is_latest_first(errands: [Errand]) -> Bool {
   }
 }
 
+spec fn Player.has_lost_none_of(self, errands: [Errand]) -> Bool {
+  every errand in errands { @errands.has(errand) or is_done(@shadow.book, errand.task) }
+}
+
 // Passes each request for a number to `on_turn`, with the contact file.
 pub fn play<E>(plan: Plan, on_turn: fn([Contact], Turn) fails E) {
   claim if succeeds { Shadow.close_evening.calls.size == plan.evenings }
   claim if succeeds { Shadow.close_evening never failed }
 
+  // Nobody is chosen from records that are out of date. Each errand that has come is done by then,
+  // unless it's waiting for another volunteer's call.
+  claim before Shadow.ask(seen, asker, now) {
+    any invent_errands returned all_errands {
+      every errand in all_errands {
+        errand.at > now or is_done(seen.book, errand.task) or any call in seen.book.calls {
+          call.volunteer != asker.name and waits_for(seen.book, errand.task, call)
+        }
+      }
+    }
+  }
+
   var rng = random.new(plan.seed)
   invented = Town.invent(edit rng, plan.households)
   errands = invent_errands(edit rng, invented, plan.evenings)
+  spec planned = errands
   both = Shadow(OldQueue.open(invented.contacts), plan.lead)
   var player = Player { rng, town: invented, shadow: both, errands }
 
   for evening in 0..plan.evenings {
+    invariant player.has_lost_none_of(planned)
+
     var seats =
       List.filled_by(plan.volunteers, position => Seat { volunteer: town.volunteer(position) })
     for minute in 0..calling_minutes + longest_call_minutes {
+      invariant player.has_lost_none_of(planned)
+
       player.run_errands(time_of(evening, minute))
       for position, edit seat in seats {
+        invariant player.has_lost_none_of(planned)
         invariant every i in 0..seats.size {
           reports_in_time(seats[i], if i < position { minute + 1 } else { minute })
         }
@@ -78,7 +120,13 @@ pub fn play<E>(plan: Plan, on_turn: fn([Contact], Turn) fails E) {
 
     // Closing the evening would lose any report that was still to come.
     prove every seat in seats { seat.to_report is none }
-    player.shadow.close_evening(time_of(evening, calling_minutes + longest_call_minutes))
+    closing = time_of(evening, calling_minutes + longest_call_minutes)
+    player.shadow.close_evening(closing)
+
+    // No call is left to wait for, so every errand that has come is done.
+    prove every errand in planned {
+      errand.at > closing or is_done(player.shadow.book, errand.task)
+    }
   }
 }
 
@@ -110,12 +158,31 @@ fn Player.run_errands(edit self, now: Moment) {
     }
   }
 
+  // So does a merge, unless it has to wait for a call. Then it's kept too.
+  claim if succeeds {
+    @has_lost_none_of(old @errands) and every errand in @errands {
+      errand.at > now
+        or any call in @shadow.book.calls { waits_for(@shadow.book, errand.task, call) }
+    }
+  }
+
+  claim @shadow.book.calls == (old @shadow).book.calls
+  claim every task: Task {
+    if is_done((old @shadow).book, task) { is_done(@shadow.book, task) }
+  }
+
   var put_off = List<Errand>()
   while @errands.last() is some(errand) and errand.at <= now {
     invariant @errands.is_prefix_of(old @errands)
+    invariant @shadow.book.calls == (old @shadow).book.calls
+    invariant every task: Task {
+      if is_done((old @shadow).book, task) { is_done(@shadow.book, task) }
+    }
+
     invariant every i in @errands.size..(old @errands).size {
       spec done = (old @errands)[i]
       done.at <= now
+        and (put_off.has(done) or is_done(@shadow.book, done.task))
         and if done.task is :write_in(contact) {
           contact < @shadow.book.records.size and @shadow.book.is_stopped(contact)
         }
@@ -123,6 +190,7 @@ fn Player.run_errands(edit self, now: Moment) {
 
     invariant every i, waiting in put_off {
       waiting.at <= now
+        and (any call in @shadow.book.calls { waits_for(@shadow.book, waiting.task, call) })
         and (every later in @errands { waiting.at <= later.at })
         and every j in 0..i { put_off[j].at <= waiting.at }
     }

@@ -38,6 +38,13 @@ pub type Shadow { lead: Version, queue: OldQueue, pub readonly book: Book, refer
       }
   }
 
+  // Nothing undoes a merge.
+  claim every method {
+    every id, was in (old @book).records {
+      if was.is_merged_away { @book.records[id].is_merged_away }
+    }
+  }
+
 pub table WrongAnswer | message: LogLine {
   misnumbered         | "its records aren't numbered in order"
   unknown_choice      | "it chose a record that isn't on file"
