@@ -122,6 +122,7 @@ pub fn play<E>(plan: Plan, on_turn: fn([Contact], Turn) fails E) {
     prove every seat in seats { seat.to_report is none }
     closing = time_of(evening, calling_minutes + longest_call_minutes)
     player.shadow.close_evening(closing)
+    player.run_errands(closing)
 
     // No call is left to wait for, so every errand that has come is done.
     prove every errand in planned {
@@ -224,6 +225,13 @@ fn Player.take_turn(edit self, edit seat: Seat, evening: Int, minute: Int) -> Tu
 
   claim if minute < (old seat).free_at { seat == old seat }
 
+  // Each request for a number is handed back, and none is made up.
+  claim if succeeds {
+    every Shadow.ask returned asked { result == asked }
+  }
+
+  claim if succeeds and result is some(turn) { Shadow.ask returned turn }
+
   // What comes of a new call is kept to be reported, before the evening closes.
   claim if succeeds {
     every invent_call returned call { seat.to_report == call.0 }
@@ -237,6 +245,10 @@ fn Player.take_turn(edit self, edit seat: Seat, evening: Int, minute: Int) -> Tu
   now = time_of(evening, minute)
   if seat.to_report.take() is some(outcome) { @shadow.report(seat.volunteer.name, outcome, now) }
   if minute >= calling_minutes { return none }
+
+  // A merge may have been waiting for the call that has just ended.
+  @shadow.give_up_call(seat.volunteer.name, now)
+  @run_errands(now)
 
   turn = @shadow.ask(seat.volunteer, now)
   (outcome, minutes) = match turn.rung {

@@ -151,7 +151,7 @@ pub fn Shadow.ask(edit self, volunteer: Volunteer, now: Moment) -> Turn {
     }
   }
 
-  if @book.call_of(volunteer.name) is not none { @report(volunteer.name, :unfinished, now) }
+  @give_up_call(volunteer.name, now)
 
   old_choice = @queue.choose(volunteer, now)
   if old_choice is some(contact) and not is_on_file(@book.records, contact) {
@@ -210,6 +210,20 @@ pub fn Shadow.report(edit self, volunteer: Str, outcome: Outcome, now: Moment) {
   @book.report(volunteer, outcome, now)
   @queue.report(volunteer, outcome, now)
   @referee.witness(Entry { at: now, contact, event: :reported(volunteer, outcome) })
+}
+
+// Closes the call that the volunteer hasn't reported, if they have one.
+pub fn Shadow.give_up_call(edit self, volunteer: Str, now: Moment) {
+  claim if succeeds {
+    @book.call_of(volunteer) is none
+      and if (old @book).call_of(volunteer) is none {
+        identical(@book, old @book)
+      } else {
+        book.is_reported(old @book, @book, volunteer, :unfinished, now)
+      }
+  }
+
+  if @book.call_of(volunteer) is not none { @report(volunteer, :unfinished, now) }
 }
 
 // Records a request not to be called that came to the office.
