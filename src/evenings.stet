@@ -167,6 +167,7 @@ fn Player.run_errands(edit self, now: Moment) {
     }
   }
 
+  // No call is ended, and no earlier errand is undone.
   claim @shadow.book.calls == (old @shadow).book.calls
   claim every task: Task {
     if is_done((old @shadow).book, task) { is_done(@shadow.book, task) }
@@ -182,11 +183,7 @@ fn Player.run_errands(edit self, now: Moment) {
 
     invariant every i in @errands.size..(old @errands).size {
       spec done = (old @errands)[i]
-      done.at <= now
-        and (put_off.has(done) or is_done(@shadow.book, done.task))
-        and if done.task is :write_in(contact) {
-          contact < @shadow.book.records.size and @shadow.book.is_stopped(contact)
-        }
+      done.at <= now and (put_off.has(done) or is_done(@shadow.book, done.task))
     }
 
     invariant every i, waiting in put_off {
