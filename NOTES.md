@@ -3,7 +3,8 @@
 ## Open questions about the spec
 - **How far does a request not to be called reach after a merge?** One person can have records on two numbers. Here, merging them joins the two households, and a request from either covers everyone on both numbers, for good. That can silence a housemate who never asked, which seemed the smaller harm.
 - **What if a due callback's household has asked not to be called, or is with another volunteer?** Here, those two rules win. The callback is never made in the first case, and waits in the second.
-- **What if two households are each on a call when their records are merged?** The joined household would be with two volunteers. Here, a merge waits until neither is on a call, for both queues.
+- **What if two households are each on a call when their records are merged?** The joined household would be with two volunteers. Here, a merge waits until neither is on a call, for both queues, and is made before the next number is handed out.
+- **Should a merge also wait when only one of its households is on a call?** Here, it does, and the two stay separate meanwhile. So a second volunteer can be given the same person's other record, and a request not to be called that reaches the office during that call doesn't yet cover the other number. Neither counts as a fault. With `--lead new` and the usual town, a second volunteer is given the other household in about 1 run in 25. Waiting only when both are on a call would prevent both harms, but a record could then be merged away in the middle of its call.
 - **When is an unreported call over?** Here, only when its volunteer asks for another number or the evening closes, since a long talk looks just like a volunteer who has gone home.
 
 ## Rules that must always hold

@@ -69,8 +69,10 @@ versions from the history alone. The proofs cover calls that return, and don't r
 **A run that finishes:**
 - Every report that a volunteer has to make is passed on before the evening closes, and there are as
   many closings as evenings.
-- When the office runs its errands, every request not to be called that has come by then takes
-  effect, and later ones are kept. That it runs them in time is only tested.
+- Before anyone is chosen, and once an evening has closed, every request not to be called and every
+  merge that has come to the office has taken effect. The one exception is a merge that's waiting
+  for another volunteer's call. Until it's made, the rules above treat its two households as
+  separate (see the open questions in NOTES.md).
 - The exit code is 1 if the referee found a fault in any of the new selection's choices, and
   otherwise 0.
 - Every request is put into words, which are only empty if the two choices are the same and neither
@@ -83,7 +85,7 @@ versions from the history alone. The proofs cover calls that return, and don't r
 - That each household is shown with its whole history, the summary's counts, and all that's printed.
 - That every ten-digit number is accepted, and that no two volunteers have the same name.
 - The old queue, reading the contact records from it, and passing each event to it and the referee.
-- The invented town and evenings: their hours, and that the office's merges are made.
+- The invented town and evenings: their hours, and that the office's work all comes within them.
 
 ## What's checked as it runs
 The run ends with 3 unless the old queue's records are numbered in order and have ten-digit phone
