@@ -23,8 +23,10 @@ Both versions choose on every request, from the same past. Only the leader's cho
 the old queue's unless you say `--lead new`. A summary at the end counts each version's wrong choices.
 The version that isn't leading can make the same one again and again, and each is counted.
 
-It exits with 1 if the new selection breaks a rule, with 2 for a wrong option, and with 3 if Python
-or the output fails. The old queue's faults are expected, and don't change the exit code.
+It exits with 1 if the new selection breaks one of rules 1 to 4 in NOTES.md, with 2 for a wrong option
+or if who-next.foreign is missing, and with 3 if the old queue raises an exception or the output
+fails. If Python is killed or runs out of memory, it may exit with 101 instead. The old queue's faults
+are expected, and don't change the exit code.
 
 ## The two versions
 The old queue is legacy/callqueue.py. It keeps the contact records, which the new selection

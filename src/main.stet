@@ -1,7 +1,8 @@
 // who-next [OPTIONS]
 //
-// Exits with 1 if the new selection breaks a rule, with 2 for a wrong option, and with 3 if the run
-// couldn't be finished. The old queue's faults are expected, and don't change the exit code.
+// Exits with 1 if the new selection breaks a rule, with 2 for a wrong option, and with 3 if the old
+// queue or the output fails. Losing Python's process is a panic, which exits with 101. The old
+// queue's faults are expected, and don't change the exit code.
 import cli
 import glue
 import io
