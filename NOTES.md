@@ -1,11 +1,8 @@
 # Notes
 
 ## Open questions about the spec
-- **How far does a request not to be called reach after a merge?** One person can have records on two numbers. Here, merging them joins the two households, and a request from either covers everyone on both numbers, for good. That can silence a housemate who never asked, which seemed the smaller harm.
-- **What if a due callback's household has asked not to be called, or is with another volunteer?** Here, those two rules win. The callback is never made in the first case, and waits in the second.
 - **What if two households are each on a call when their records are merged?** The joined household would be with two volunteers. Here, a merge waits until neither is on a call, for both queues, and is made before the next number is handed out.
 - **Should a merge also wait when only one of its households is on a call?** Here, it does, and the two stay separate meanwhile. So a second volunteer can be given the same person's other record, and a request not to be called that reaches the office during that call doesn't yet cover the other number. Neither counts as a fault. With `--lead new` and the usual town, a second volunteer is given the other household in about 1 run in 25. Waiting only when both are on a call would prevent both harms, but a record could then be merged away in the middle of its call.
-- **When is an unreported call over?** Here, only when its volunteer asks for another number or the evening closes, since a long talk looks just like a volunteer who has gone home.
 
 ## Rules that must always hold
 These are for the new selection. The old queue breaks the first four, and the command is there to show where.
@@ -18,11 +15,14 @@ These are for the new selection. The old queue breaks the first four, and the co
 
 ## Other rules
 - Fresh calls go to whoever has been tried least, and then in the file's order. Nobody gets one after they've talked with a volunteer, or after three attempts. A callback has neither limit.
+- A request not to be called and an open call both outrank a due callback. The callback is never made in the first case, and waits in the second.
 - A due callback is made even while its household is cooling off. Of two that are due at the same time, the earlier promise is kept first.
 - A callback is settled when the person is reached, or when they don't answer once it's due. A call that's closed with no report leaves it due, and counts as an attempt with no answer.
 - A callback that no volunteer can make keeps its household from fresh calls for as long as it's owed.
 - The language that someone last asked for replaces the one on file, in the new selection only.
+- A merge joins the households on both numbers, and a request not to be called from either covers both for good.
 - In a merge, the record that's kept gains the other's attempts and callbacks, and is rung on its own number. If both had asked for a language, its own stands for fresh calls.
 - A request not to be called can also come to the office at any time. It doesn't end a call that's under way.
+- An unreported call holds its household until its volunteer asks again or the evening closes.
 - A phone number has ten digits, which may follow a 1. A record with any other number ends the run.
 - An invented evening hands out numbers from 18:00 to 20:00, and closes at 20:25. A volunteer who is sent away asks again in 15 minutes.
