@@ -1,4 +1,4 @@
-import ./helpers { ann, contacts_of, omar, rosa, rosa_again, street }
+import ./helpers { ann, ben, contacts_of, luis, omar, rosa, rosa_again, street }
 import ./model { Model }
 import ./old_queue { Legacy }
 import ./referee { Rule }
@@ -85,6 +85,41 @@ test "a merge that waited for a call is made before that volunteer's next number
   var seat = Seat { volunteer: ann, free_at: 2, to_report }
   turn = player.take_turn(edit seat, 0, 2) else panic("Ann is free, so she asks")
   expect turn.rung == omar
+}
+
+// Returns a Player for the street, with the new selection leading. The errands are in time order.
+fn player_of_street(errands: [Errand]) -> Player {
+  var rng = random.new(1)
+  invented = Town.invent(edit rng, 20)
+  both = Shadow(OldQueue.open(street()), :new)
+  Player { rng, town: invented, shadow: both, errands: errands.reversed() }
+}
+
+fn merge_at(minute: Int, kept: ContactId, dropped: ContactId) -> Errand {
+  Errand { at: time_of(0, minute), task: :merge(Duplicate { kept, dropped }) }
+}
+
+test "once a merge has come, a call to one number holds the other" {
+  (kept, dropped) = each((rosa, rosa_again), (rosa_again, rosa))
+  var player = player_of_street([merge_at(1, kept, dropped)])
+  expect player.shadow.ask(ann, time_of(0, 0)).rung == rosa
+
+  player.run_errands(time_of(0, 1))
+  expect player.shadow.ask(ben, time_of(0, 1)).rung == omar
+}
+
+test "once a merge has come, a request during a call to one number covers the other" {
+  (kept, dropped) = each((rosa, rosa_again), (rosa_again, rosa))
+  request = Errand { at: time_of(0, 2), task: :write_in(luis) }
+  var player = player_of_street([merge_at(1, kept, dropped), request])
+  expect player.shadow.ask(ann, time_of(0, 0)).rung == rosa
+
+  player.run_errands(time_of(0, 2))
+  expect player.shadow.ask(ben, time_of(0, 2)).rung == omar
+
+  // A day later, only the request can be what holds the other number.
+  player.shadow.close_evening(time_of(0, 3))
+  expect player.shadow.ask(ben, time_of(1, 0)).rung == omar
 }
 
 // This repeats the start of `play`, to find out what it was meant to play.

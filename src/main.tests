@@ -91,3 +91,32 @@ test "a fault in the new selection would exit with 1" {
 
   expect exit_code(totals) == 1 and Log.lines == ["who-next: the new selection broke a rule"]
 }
+
+fn output_of(arguments: Str) -> Text {
+  Env.arguments = arguments.words().map(word => Text(word))
+  expect main() == 0
+  Stdout.out.utf8_lossy()
+}
+
+test "a person who is on a call isn't handed out on their second number once it's merged" {
+  expect output_of("--seed 842 --evenings 1 --households 2 --volunteers 2 --lead new") == """
+    day 1 18:02  Ann (English) asks for a number
+      old: Nia Lee #2
+           WRONG: rings a household that's with another volunteer (see Nia Lee #1, day 1 18:00)
+      new: nobody
+      household: Nia Lee #1, 555-000-0001, English on file
+                 Nia Lee #2, 555-500-0001, English on file
+        day 1 18:00  Cruz is given Nia Lee #1
+        day 1 18:02  Nia Lee #1 is merged into Nia Lee #2
+
+    The two versions differed on 1 of 19 requests for a number.
+    How often each version                             old  new
+      rings a household that asked not to be called      0    0
+      rings a household that's with another volunteer    1    0
+      passes over a callback that's due                  0    0
+      rings someone in a language they don't speak       0    0
+      rings a household that's waiting for a callback    0    0
+      rings a household that's cooling off               0    0
+
+    """
+}
