@@ -59,6 +59,12 @@ spec fn waits_for(book: Book, task: Task, call: Call) -> Bool {
       or book.are_housemates(duplicate.dropped, call.contact))
 }
 
+// The new selection never gives a volunteer a number that's closed to them (see `Shadow.ask`).
+spec fn is_closed_to(book: Book, contact: ContactId, volunteer: Str) -> Bool {
+  contact < book.records.size
+    and (book.is_stopped(contact) or book.is_with_another(contact, volunteer))
+}
+
 // The errands are those still to do.
 type Player { rng: Rng, town: Town, shadow: Shadow, errands: List<Errand> }
   claim is_latest_first(@errands)
@@ -85,6 +91,19 @@ pub fn play<E>(plan: Plan, on_turn: fn([Contact], Turn) fails E) {
       every errand in all_errands {
         errand.at > now or is_done(seen.book, errand.task) or any call in seen.book.calls {
           call.volunteer != asker.name and waits_for(seen.book, errand.task, call)
+        }
+      }
+    }
+  }
+
+  // Once the office has asked to merge my records, whether or not that's been done, a call or a
+  // request not to be called on either of my numbers closes both.
+  claim before Shadow.ask(seen, asker, now) {
+    any invent_errands returned all_errands {
+      every errand in all_errands {
+        if errand.at <= now and errand.task is :merge(duplicate) {
+          is_closed_to(seen.book, duplicate.kept, asker.name)
+            == is_closed_to(seen.book, duplicate.dropped, asker.name)
         }
       }
     }
