@@ -1,9 +1,5 @@
 # Notes
 
-## Open questions about the spec
-- **What if two households are each on a call when their records are merged?** The joined household would be with two volunteers. Here, a merge waits until neither is on a call, for both queues, and is made before the next number is handed out.
-- **Should a merge also wait when only one of its households is on a call?** Here, it does, and the two stay separate meanwhile. So a second volunteer can be given the same person's other record, and a request not to be called that reaches the office during that call doesn't yet cover the other number. Neither counts as a fault. With `--lead new` and the usual town, a second volunteer is given the other household in about 1 run in 25. Waiting only when both are on a call would prevent both harms, but a record could then be merged away in the middle of its call.
-
 ## Rules that must always hold
 These are for the new selection. The old queue breaks the first four, and the command is there to show where.
 1. If anyone on my number asks not to be called, none of us is called again, even after records are merged.
@@ -12,6 +8,8 @@ These are for the new selection. The old queue breaks the first four, and the co
 4. Apart from a callback that's due, we aren't rung while we're cooling off or waiting for a callback, and nobody is rung by a volunteer who doesn't speak their language.
 5. A volunteer is never sent away while there's someone they could ring.
 6. Every choice that differs, and every choice that breaks one of the first four rules, is printed with the history of its household.
+7. Once the office has asked to merge my records, neither of my numbers is handed out while a volunteer has the other, or after anyone on either has asked not to be called.
+8. What I tell a volunteer is never lost because my record was merged during the call.
 
 ## Other rules
 - Fresh calls go to whoever has been tried least, and then in the file's order. Nobody gets one after they've talked with a volunteer, or after three attempts. A callback has neither limit.
@@ -20,8 +18,10 @@ These are for the new selection. The old queue breaks the first four, and the co
 - A callback is settled when the person is reached, or when they don't answer once it's due. A call that's closed with no report leaves it due, and counts as an attempt with no answer.
 - A callback that no volunteer can make keeps its household from fresh calls for as long as it's owed.
 - The language that someone last asked for replaces the one on file, in the new selection only.
+- A merge is made in the minute that it comes, unless it's of two households that are both on a call. Then it's made once either is free: before anyone else is chosen, at the start of the next minute or as the evening closes, whichever is first. Both versions hear of it at the same moment, whichever leads.
 - A merge joins the households on both numbers, and a request not to be called from either covers both for good.
 - In a merge, the record that's kept gains the other's attempts and callbacks, and is rung on its own number. If both had asked for a language, its own stands for fresh calls.
+- A call that's under way goes on through a merge, and holds the whole joined household until it ends. If its record is merged away, its report or its closing with no report counts in full for the record that's kept, and names that one in the history. The earlier "is given" line stays as it was, and is what a WRONG line cites for the call.
 - A request not to be called can also come to the office at any time. It doesn't end a call that's under way.
 - An unreported call holds its household until its volunteer asks again or the evening closes.
 - A phone number has ten digits, which may follow a 1. A record with any other number ends the run.

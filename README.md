@@ -36,6 +36,7 @@ The old queue is legacy/callqueue.py. It keeps the contact records, which the ne
 |-|-|-|
 | A household | has one surname, and one number spelled the same way | is everyone on a number, and on any number joined to it by a merge |
 | A request not to be called | is lost if its record is merged away | covers the household for good |
+| A call whose record is merged away | no longer holds anyone | holds the whole joined household |
 | An unreported call | is handed to someone else after 15 minutes | holds the household until it's closed |
 | A due callback | is saved for whoever promised it for 30 minutes, and goes by the language on file | goes to the next volunteer who speaks the language that was asked for |
 | While a callback is pending | housemates may be rung | they aren't |
@@ -64,17 +65,19 @@ versions from the history alone. The proofs cover calls that return, and don't r
 - A report ends that volunteer's call and no other. It counts one attempt, cools the household off
   for the periods above, and settles or adds only that person's callbacks, as NOTES.md says.
 - A merge loses no callback, attempt, talk or cooling off, and the kept record's requested language
-  stands. It's only refused during a call to either household, or if it doesn't name two records
-  that are on file.
+  stands. It ends no call, and a call to the dropped record becomes one to the kept record, so its
+  report counts there in full. It's only refused if it's of two households that are both on a call,
+  or if it doesn't name two records that are on file.
 - Closing an evening ends every call, and loses no callback.
 
 **A run that finishes:**
 - Every report that a volunteer has to make is passed on before the evening closes, and there are as
   many closings as evenings.
 - Before anyone is chosen, and once an evening has closed, every request not to be called and every
-  merge that has come to the office has taken effect. The one exception is a merge that's waiting
-  for another volunteer's call. Until it's made, the rules above treat its two households as
-  separate (see the open questions in NOTES.md).
+  merge that has come to the office has taken effect. The one exception is a merge of two households
+  that are both with other volunteers.
+- Once a merge has come, made or not, the new selection chooses neither of its numbers while another
+  volunteer has either, or after anyone on either has asked not to be called.
 - The exit code is 1 if the referee found a fault in any of the new selection's choices, and
   otherwise 0.
 - Every request is put into words, which are only empty if the two choices are the same and neither

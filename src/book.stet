@@ -98,6 +98,11 @@ pub spec fn Book.is_with_another(self, contact: Int, volunteer: Str) -> Bool {
   }
 }
 
+// Joining two such households would put one with two volunteers.
+pub spec fn Book.are_on_separate_calls(self, a: Int, b: Int) -> Bool {
+  not @are_housemates(a, b) and @is_on_a_call(a) and @is_on_a_call(b)
+}
+
 pub spec fn Book.has_one_volunteer_per_household(self) -> Bool {
   every i in 0..@calls.size {
     every j in 0..i { not @are_housemates(@calls[i].contact, @calls[j].contact) }
@@ -291,22 +296,30 @@ pub fn Book.report(edit self, volunteer: Str, outcome: Outcome, now: Moment) {
   }
 }
 
-pub type MergeRefusal = not_two_records | on_a_call
+pub type MergeRefusal = not_two_records | both_on_a_call
+
+fn Book.has_call_to(self, household: Number) -> Bool {
+  @calls.any(call => @records[call.contact].household == household)
+}
 
 fn Book.merge_refusal(self, kept: ContactId, dropped: ContactId) -> MergeRefusal? {
   if kept == dropped or @records[kept].is_merged_away or @records[dropped].is_merged_away {
     return :not_two_records
   }
 
-  joined = [@records[kept].household, @records[dropped].household]
-  if @calls.any(call => joined.has(@records[call.contact].household)) { :on_a_call } else { none }
+  (own, other) = (@records[kept].household, @records[dropped].household)
+  if own != other and @has_call_to(own) and @has_call_to(other) { :both_on_a_call } else { none }
 }
 
 // Says what a merge does to the book.
 pub spec fn is_merged(before: Book, after: Book, kept: ContactId, dropped: ContactId) -> Bool {
   (own, other) = (before.records[kept], before.records[dropped])
   person = after.records[kept]
-  after.calls == before.calls
+  moved_calls = before.calls.map(call => {
+    if call.contact == dropped { Call { ..call, contact: kept } } else { call }
+  })
+
+  after.calls == moved_calls
     and identical(after.stopped, before.stopped)
     and after.promises == before.promises.map(promise => {
       if promise.contact == dropped { Promise { ..promise, contact: kept } } else { promise }
@@ -333,21 +346,30 @@ pub spec fn is_merged(before: Book, after: Book, kept: ContactId, dropped: Conta
     }
 }
 
-// Merges two records of one person, which makes one household of both their numbers.
+pub spec fn has_the_same_calls(before: Book, after: Book) -> Bool {
+  after.calls.size == before.calls.size and every i, call in before.calls {
+    after.calls[i].volunteer == call.volunteer
+      and call.contact < after.records.size
+      and after.are_housemates(after.calls[i].contact, call.contact)
+  }
+}
+
+// Merges two records of one person, which makes one household of both their numbers. A call to the
+// dropped record goes on as a call to the kept one, so that's whose report it will be.
 pub fn Book.merge(edit self, kept: ContactId, dropped: ContactId) {
   require kept < @records.size, dropped < @records.size
   claim fails
     == (kept == dropped
       or (old @records)[kept].is_merged_away
       or (old @records)[dropped].is_merged_away
-      or (old self).is_on_a_call(kept)
-      or (old self).is_on_a_call(dropped))
+      or (old self).are_on_separate_calls(kept, dropped))
   claim if fails { identical(self, old self) }
   claim if succeeds {
     @are_housemates(kept, dropped) and @records[dropped].is_merged_away
   }
 
-  claim @calls == old @calls
+  // No call is ended, or passed to another volunteer or household.
+  claim has_the_same_calls(old self, self)
   claim if (old self).has_one_volunteer_per_household() { @has_one_volunteer_per_household() }
 
   // No other household is drawn in.
@@ -372,6 +394,10 @@ pub fn Book.merge(edit self, kept: ContactId, dropped: ContactId) {
   move_household(edit @records, edit @members, duplicate.household, @records[kept].household)
   for edit promise in @promises {
     if promise.contact == dropped { promise.contact = kept }
+  }
+
+  for edit call in @calls {
+    if call.contact == dropped { call.contact = kept }
   }
 
   @records[dropped].is_merged_away = true

@@ -95,13 +95,45 @@ test "if both records have asked for a language, the one that's kept stands" {
   expect book.promises.map(promise => promise.callback.language) == [:spanish, :vietnamese]
 }
 
-test "a merge waits until neither household is on a call" {
+test "a merge waits only while both households are on a call" {
   var book = Book(street())
-  book.start_call("Ann", each(tom, kim))
-  expect book.merge(rosa, rosa_again) fails :on_a_call
-  book.report("Ann", :no_answer, at(1))
-  book.start_call("Ann", omar)
+  book.start_call("Ann", each(rosa, tom))
+  book.start_call("Ben", each(rosa_again, kim))
+  expect book.merge(rosa, rosa_again) fails :both_on_a_call
+
+  freed = each("Ann", "Ben")
+  book.report(freed, :no_answer, at(1))
+  book.start_call(freed, omar)
   book.merge(rosa, rosa_again)
+}
+
+test "a merge within one household doesn't wait, even if both records are on a call" {
+  var book = Book(street())
+  book.start_call("Ann", rosa)
+  book.start_call("Ben", luis)
+  book.merge(rosa, luis)
+  expect book.calls.map(call => call.contact) == [rosa, rosa]
+}
+
+test "a report counts as much if its record was merged away during the call" {
+  outcome = each(
+    Outcome.talked,
+    Outcome.no_answer,
+    Outcome.do_not_call,
+    Outcome.unfinished,
+    call_back(90, :spanish),
+  )
+
+  // In one book the merge comes during the call, and in the other before it.
+  var during = Book(street())
+  during.ring(each(rosa, rosa_again), call_back(30))
+  var before = copy during
+  during.start_call("Ann", rosa_again)
+  during.merge(rosa, rosa_again)
+  during.report("Ann", outcome, at(40))
+  before.merge(rosa, rosa_again)
+  before.ring(rosa, outcome, 40)
+  expect during == before and during.records[rosa].attempts == 2
 }
 
 test "merges can be chained, and can be within one household" {

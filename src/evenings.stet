@@ -1,6 +1,6 @@
 // Plays invented evenings of calls through a Shadow, a minute at a time.
 import random { Rng }
-import ./book { Book, Call }
+import ./book { Book, has_the_same_calls }
 import ./campaign { Callback, Contact, ContactId, Language, Outcome, Volunteer }
 import ./old_queue { OldQueue }
 import ./shadow { Shadow, Turn, Version }
@@ -50,13 +50,11 @@ spec fn is_done(book: Book, task: Task) -> Bool {
   }
 }
 
-// Only a merge may be put off, and only for an open call to one of its two households.
-spec fn waits_for(book: Book, task: Task, call: Call) -> Bool {
+// Only a merge may be put off, and only while it's of two households that are both on a call.
+spec fn must_wait(book: Book, task: Task) -> Bool {
   task is :merge(duplicate)
     and max(duplicate.kept, duplicate.dropped) < book.records.size
-    and call.contact < book.records.size
-    and (book.are_housemates(duplicate.kept, call.contact)
-      or book.are_housemates(duplicate.dropped, call.contact))
+    and book.are_on_separate_calls(duplicate.kept, duplicate.dropped)
 }
 
 // The new selection never gives a volunteer a number that's closed to them (see `Shadow.ask`).
@@ -85,13 +83,13 @@ pub fn play<E>(plan: Plan, on_turn: fn([Contact], Turn) fails E) {
   claim if succeeds { Shadow.close_evening never failed }
 
   // Nobody is chosen from records that are out of date. Each errand that has come is done by then,
-  // unless it's waiting for another volunteer's call.
+  // unless it's waiting for two other volunteers' calls.
   claim before Shadow.ask(seen, asker, now) {
     any invent_errands returned all_errands {
       every errand in all_errands {
-        errand.at > now or is_done(seen.book, errand.task) or any call in seen.book.calls {
-          call.volunteer != asker.name and waits_for(seen.book, errand.task, call)
-        }
+        errand.at > now
+          or is_done(seen.book, errand.task)
+          or (must_wait(seen.book, errand.task) and seen.book.call_of(asker.name) is none)
       }
     }
   }
@@ -178,16 +176,14 @@ fn Player.run_errands(edit self, now: Moment) {
     }
   }
 
-  // So does a merge, unless it has to wait for a call. Then it's kept too.
+  // So does a merge, unless both its households are on a call. Then it's kept too.
   claim if succeeds {
-    @has_lost_none_of(old @errands) and every errand in @errands {
-      errand.at > now
-        or any call in @shadow.book.calls { waits_for(@shadow.book, errand.task, call) }
-    }
+    @has_lost_none_of(old @errands)
+      and every errand in @errands { errand.at > now or must_wait(@shadow.book, errand.task) }
   }
 
   // No call is ended, and no earlier errand is undone.
-  claim @shadow.book.calls == (old @shadow).book.calls
+  claim has_the_same_calls((old @shadow).book, @shadow.book)
   claim every task: Task {
     if is_done((old @shadow).book, task) { is_done(@shadow.book, task) }
   }
@@ -195,7 +191,7 @@ fn Player.run_errands(edit self, now: Moment) {
   var put_off = List<Errand>()
   while @errands.last() is some(errand) and errand.at <= now {
     invariant @errands.is_prefix_of(old @errands)
-    invariant @shadow.book.calls == (old @shadow).book.calls
+    invariant has_the_same_calls((old @shadow).book, @shadow.book)
     invariant every task: Task {
       if is_done((old @shadow).book, task) { is_done(@shadow.book, task) }
     }
@@ -207,7 +203,7 @@ fn Player.run_errands(edit self, now: Moment) {
 
     invariant every i, waiting in put_off {
       waiting.at <= now
-        and (any call in @shadow.book.calls { waits_for(@shadow.book, waiting.task, call) })
+        and must_wait(@shadow.book, waiting.task)
         and (every later in @errands { waiting.at <= later.at })
         and every j in 0..i { put_off[j].at <= waiting.at }
     }
@@ -218,7 +214,7 @@ fn Player.run_errands(edit self, now: Moment) {
         duplicate.kept, duplicate.dropped, now,
       ) catch book.MergeRefusal(refusal) {
         match refusal {
-          :on_a_call => put_off.push(errand)
+          :both_on_a_call => put_off.push(errand)
           :not_two_records => panic("no record is in two duplicates")
         }
       }

@@ -1,4 +1,4 @@
-import ./helpers { ann, ben, contacts_of, luis, omar, rosa, rosa_again, street }
+import ./helpers { ann, ben, call_back, contacts_of, kim, luis, omar, rosa, rosa_again, street }
 import ./model { Model }
 import ./old_queue { Legacy }
 import ./referee { Rule }
@@ -41,52 +41,6 @@ test "the referee never finds a fault in the new selection" (
   }
 }
 
-test "a merge that's refused is tried again once the call has ended" {
-  var rng = random.new(1)
-  invented = Town.invent(edit rng, 20)
-  errands: List<Errand> = [
-    Errand { at: time_of(0, 0), task: :merge(Duplicate { kept: 0, dropped: 9 }) },
-  ]
-  var player = Player {
-    rng,
-    town: invented,
-    shadow: Shadow(OldQueue.open(invented.contacts), :new),
-    errands,
-  }
-
-  everyone = Volunteer { name: "Ann", languages: Language.all }
-  expect player.shadow.ask(everyone, time_of(0, 0)).rung == 0
-
-  player.run_errands(time_of(0, 1))
-  expect player.errands == errands
-  player.shadow.report("Ann", :talked, time_of(0, 2))
-  player.run_errands(time_of(0, 3))
-  expect player.errands == []
-}
-
-test "a merge that waited for a call is made before that volunteer's next number" {
-  // Rosa asks not to be called, or doesn't answer, or Ann never says what happened.
-  to_report: Outcome? = each(some(Outcome.do_not_call), some(Outcome.no_answer), none)
-  var rng = random.new(1)
-  invented = Town.invent(edit rng, 20)
-  errands: List<Errand> = [
-    Errand { at: time_of(0, 1), task: :merge(Duplicate { kept: rosa, dropped: rosa_again }) },
-  ]
-  var player = Player {
-    rng,
-    town: invented,
-    shadow: Shadow(OldQueue.open(street()), :new),
-    errands,
-  }
-
-  expect player.shadow.ask(ann, time_of(0, 0)).rung == rosa
-  player.run_errands(time_of(0, 2))
-
-  var seat = Seat { volunteer: ann, free_at: 2, to_report }
-  turn = player.take_turn(edit seat, 0, 2) else panic("Ann is free, so she asks")
-  expect turn.rung == omar
-}
-
 // Returns a Player for the street, with the new selection leading. The errands are in time order.
 fn player_of_street(errands: [Errand]) -> Player {
   var rng = random.new(1)
@@ -97,6 +51,35 @@ fn player_of_street(errands: [Errand]) -> Player {
 
 fn merge_at(minute: Int, kept: ContactId, dropped: ContactId) -> Errand {
   Errand { at: time_of(0, minute), task: :merge(Duplicate { kept, dropped }) }
+}
+
+test "a merge that's refused is tried again once either call has ended" {
+  errands = [merge_at(0, rosa, rosa_again)]
+  var player = player_of_street(errands)
+  expect player.shadow.ask(ann, time_of(0, 0)).rung == rosa
+  expect player.shadow.ask(ben, time_of(0, 0)).rung == kim
+
+  player.run_errands(time_of(0, 1))
+  expect player.errands == errands
+  player.shadow.report(each("Ann", "Ben"), :talked, time_of(0, 2))
+  player.run_errands(time_of(0, 3))
+  expect player.errands == []
+}
+
+test "a merge that waited for a call is made before that volunteer's next number" {
+  // Rosa asks not to be called, or doesn't answer, or is due a callback at once, or Ann never says
+  // what happened.
+  to_report: Outcome? =
+    each(some(Outcome.do_not_call), some(Outcome.no_answer), some(call_back(2)), none)
+  var player = player_of_street([merge_at(1, rosa, rosa_again)])
+  expect player.shadow.ask(ann, time_of(0, 0)).rung == rosa
+  expect player.shadow.ask(ben, time_of(0, 0)).rung == kim
+  player.run_errands(time_of(0, 2))
+  expect player.errands.size == 1
+
+  var seat = Seat { volunteer: ann, free_at: 2, to_report }
+  turn = player.take_turn(edit seat, 0, 2) else panic("Ann is free, so she asks")
+  expect turn.rung == omar and player.errands == []
 }
 
 test "once a merge has come, a call to one number holds the other" {
@@ -143,9 +126,12 @@ test "every request that comes to the office is passed on, and so is every merge
 }
 
 test "a merge that waits for the last evening to close is still made" {
-  plan = Plan { ..usual, seed: 43, evenings: 1, lead: :new }
+  plan = Plan { ..usual, seed: 4811, evenings: 1, lead: :new }
   _ = turns_of(plan)
   expect Legacy.merge.calls.size == town_and_errands(plan).0.duplicates.size
+
+  // Few seeds have such a merge. It's made after the closing has compared the records.
+  expect Legacy.merge.calls.any(call => call.start_index > Legacy.contacts.calls[1].start_index)
 }
 
 test "a request that's reported after the last number is handed out still counts" {

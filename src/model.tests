@@ -95,6 +95,13 @@ fn Model.merge(edit self, kept: ContactId, dropped: ContactId) {
   }
 
   @owed = @owed.map(((id, callback)) => (if id == dropped { kept } else { id }, callback))
+  for volunteer in @calls.keys() {
+    if @call_of(volunteer) == dropped { @calls[volunteer] = kept }
+  }
+}
+
+pub fn Model.must_merge_wait(self, kept: ContactId, dropped: ContactId) -> Bool {
+  not @housemates(kept).has(dropped) and @is_on_a_call(kept) and @is_on_a_call(dropped)
 }
 
 pub fn Model.is_on_a_call(self, contact: ContactId) -> Bool {

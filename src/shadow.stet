@@ -243,9 +243,17 @@ pub fn Shadow.merge(edit self, kept: ContactId, dropped: ContactId, now: Moment)
   claim if succeeds { book.is_merged(old @book, @book, kept, dropped) }
   claim if fails book.MergeRefusal(_) { identical(@book, old @book) }
   claim (fails book.MergeRefusal(_))
-    == (kept == dropped or any id in [kept, dropped] {
-      (old @book).records[id].is_merged_away or (old @book).is_on_a_call(id)
-    })
+    == (kept == dropped
+      or (old @book).records[kept].is_merged_away
+      or (old @book).records[dropped].is_merged_away
+      or (old @book).are_on_separate_calls(kept, dropped))
+
+  // Any other merge that has to wait for two calls still has to.
+  claim every a in 0..@book.records.size {
+    every b in 0..@book.records.size {
+      if (old @book).are_on_separate_calls(a, b) { @book.are_on_separate_calls(a, b) }
+    }
+  }
 
   // A request from either household now covers both.
   claim if succeeds and ((old @book).is_stopped(kept) or (old @book).is_stopped(dropped)) {

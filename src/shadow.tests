@@ -195,8 +195,8 @@ fn Comparison.report(edit self, volunteer: Str, outcome: Outcome, now: Moment) {
 fn Comparison.merge(edit self, kept: ContactId, dropped: ContactId, now: Moment) {
   if kept == dropped or not [kept, dropped].all(id => @model.on_file().has(id)) {
     expect @shadow.merge(kept, dropped, now) fails book.MergeRefusal(:not_two_records)
-  } else if [kept, dropped].any(id => @model.is_on_a_call(id)) {
-    expect @shadow.merge(kept, dropped, now) fails book.MergeRefusal(:on_a_call)
+  } else if @model.must_merge_wait(kept, dropped) {
+    expect @shadow.merge(kept, dropped, now) fails book.MergeRefusal(:both_on_a_call)
   } else {
     @shadow.merge(kept, dropped, now)
     @expect_event(dropped, :merged_into(kept), now)
