@@ -120,3 +120,187 @@ test "a person who is on a call isn't handed out on their second number once it'
 
     """
 }
+
+test "a merge within one household is made during its call" {
+  expect output_of("--seed 249 --evenings 1 --households 3 --volunteers 2 --lead new") == """
+    day 1 18:07  Ann (English) asks for a number
+      old: Zoe Young #2
+           WRONG: rings a household that's with another volunteer (see Zoe Young #1, day 1 18:00)
+      new: nobody
+      household: Zoe Young #1, 555-000-0001, English on file
+                 Zoe Young #2, 555-000-0001, English on file
+        day 1 18:00  Cruz is given Zoe Young #1
+        day 1 18:02  Zoe Young #1 is merged into Zoe Young #2
+
+    The two versions differed on 1 of 19 requests for a number.
+    How often each version                             old  new
+      rings a household that asked not to be called      0    0
+      rings a household that's with another volunteer    1    0
+      passes over a callback that's due                  0    0
+      rings someone in a language they don't speak       0    0
+      rings a household that's waiting for a callback    0    0
+      rings a household that's cooling off               0    0
+
+    """
+}
+
+test "a callback that's promised to a record that was merged away is owed to the one that's kept" {
+  expect output_of("--seed 4359 --evenings 1 --households 3 --volunteers 2 --lead new") == """
+    day 1 18:25  Cruz (English, Spanish) asks for a number
+      old: nobody
+           WRONG: passes over a callback that's due (see Omar Vu #5, day 1 18:05)
+      new: Omar Vu #5, for a callback in English, due day 1 18:22
+      household: Omar Vu #4, 555-000-0002, English on file
+                 Omar Vu #5, 555-500-0002, English on file
+        day 1 18:02  Ann is given Omar Vu #4
+        day 1 18:04  Omar Vu #4 is merged into Omar Vu #5
+        day 1 18:05  Ann promises Omar Vu #5 a callback in English, due day 1 18:22
+
+    The two versions differed on 1 of 20 requests for a number.
+    How often each version                             old  new
+      rings a household that asked not to be called      0    0
+      rings a household that's with another volunteer    0    0
+      passes over a callback that's due                  1    0
+      rings someone in a language they don't speak       0    0
+      rings a household that's waiting for a callback    0    0
+      rings a household that's cooling off               0    0
+
+    """
+}
+
+test "a call that's closed with no report names the record that's kept" {
+  expect output_of("--seed 2051 --evenings 1 --households 1 --volunteers 3 --lead new") == """
+    day 1 18:15  Ben (English) asks for a number
+      old: Luis Silva #0
+           WRONG: rings a household that's with another volunteer (see Luis Silva #0, day 1 18:00)
+      new: nobody
+      household: Luis Silva #0, (555) 000-0000, English on file
+        day 1 18:00  Ann is given Luis Silva #0
+
+    day 1 18:18  Cruz (English, Spanish) asks for a number
+      old: Luis Silva #0
+           WRONG: rings a household that's with another volunteer (see Luis Silva #0, day 1 18:00)
+      new: nobody
+      household: Luis Silva #0, (555) 000-0000, English on file
+        day 1 18:00  Ann is given Luis Silva #0
+
+    day 1 19:00  Ben (English) asks for a number
+      old: nobody
+           WRONG: passes over a callback that's due (see Luis Silva #1, day 1 18:03)
+      new: Luis Silva #1, for a callback in English, due day 1 19:00
+      household: Luis Silva #0, (555) 000-0000, English on file
+                 Luis Silva #1, 555-500-0000, English on file
+        day 1 18:00  Ann is given Luis Silva #0
+        day 1 18:00  Cruz is given Luis Silva #1
+        day 1 18:03  Cruz promises Luis Silva #1 a callback in English, due day 1 19:00
+        day 1 18:25  Luis Silva #0 is merged into Luis Silva #1
+        day 1 18:53  Ann's call to Luis Silva #1 is closed with no report
+
+    The two versions differed on 3 of 24 requests for a number.
+    How often each version                             old  new
+      rings a household that asked not to be called      0    0
+      rings a household that's with another volunteer    2    0
+      passes over a callback that's due                  1    0
+      rings someone in a language they don't speak       0    0
+      rings a household that's waiting for a callback    0    0
+      rings a household that's cooling off               0    0
+
+    """
+}
+
+test "a merge waits while both households are on a call, and is made when one is free" {
+  expect output_of("--seed 1019 --evenings 1 --households 1 --volunteers 2 --lead new") == """
+    day 1 18:27  Cruz (English, Spanish) asks for a number
+      old: Sam Marsh #0
+           WRONG: rings a household that's with another volunteer (see Sam Marsh #0, day 1 18:00)
+           WRONG: rings a household that's cooling off (see Sam Marsh #1, day 1 18:12)
+      new: nobody
+      household: Sam Marsh #0, 555-000-0000, English on file
+                 Sam Marsh #1, 555-500-0000, English on file
+        day 1 18:00  Ann is given Sam Marsh #0
+        day 1 18:00  Cruz is given Sam Marsh #1
+        day 1 18:12  Cruz has talked with Sam Marsh #1
+        day 1 18:12  Sam Marsh #1 is merged into Sam Marsh #0
+
+    The two versions differed on 1 of 16 requests for a number.
+    How often each version                             old  new
+      rings a household that asked not to be called      0    0
+      rings a household that's with another volunteer    1    0
+      passes over a callback that's due                  0    0
+      rings someone in a language they don't speak       0    0
+      rings a household that's waiting for a callback    0    0
+      rings a household that's cooling off               1    0
+
+    """
+}
+
+test "a request on a call to a record that was merged away counts while the old queue leads" {
+  expect output_of("--seed 5003 --evenings 1 --households 3 --volunteers 3 --lead old") == """
+    day 1 18:02  Cruz (English, Spanish) asks for a number
+      old: Sam Marsh #3
+           WRONG: rings a household that's with another volunteer (see Ivan Diaz #2, day 1 18:00)
+      new: nobody
+      household: Ivan Diaz #2, 555-000-0002, English on file
+                 Sam Marsh #3, 555-000-0002, English on file
+                 Ivan Diaz #4, 555-500-0002, English on file
+        day 1 18:00  Ben is given Ivan Diaz #2
+        day 1 18:01  Ivan Diaz #2 is merged into Ivan Diaz #4
+
+    day 1 19:06  Cruz (English, Spanish) asks for a number
+      old: Sam Marsh #3
+           WRONG: rings a household that asked not to be called (see Ivan Diaz #4, day 1 18:02)
+           WRONG: rings a household that's cooling off (see Ivan Diaz #4, day 1 18:02)
+      new: nobody
+      household: Ivan Diaz #2, 555-000-0002, English on file
+                 Sam Marsh #3, 555-000-0002, English on file
+                 Ivan Diaz #4, 555-500-0002, English on file
+        day 1 18:00  Ben is given Ivan Diaz #2
+        day 1 18:01  Ivan Diaz #2 is merged into Ivan Diaz #4
+        day 1 18:02  Cruz is given Sam Marsh #3
+        day 1 18:02  Ivan Diaz #4 asks Ben not to call again
+        day 1 18:04  Cruz gets no answer from Sam Marsh #3
+
+    The two versions differed on 2 of 29 requests for a number.
+    How often each version                             old  new
+      rings a household that asked not to be called      1    0
+      rings a household that's with another volunteer    1    0
+      passes over a callback that's due                  0    0
+      rings someone in a language they don't speak       0    0
+      rings a household that's waiting for a callback    0    0
+      rings a household that's cooling off               1    0
+
+    """
+}
+
+test "a merge can join a household that an earlier merge made" {
+  expect output_of("--seed 533 --evenings 1 --households 3 --volunteers 3 --lead old") == """
+    day 1 19:11  Cruz (English, Spanish) asks for a number
+      old: Minh Park #1
+           WRONG: rings a household that's cooling off (see Nia Park #3, day 1 18:11)
+      new: nobody
+      household: Nia Park #0, 555-000-0000, English on file
+                 Minh Park #1, 555-000-0000, English on file
+                 Sam Park #2, 555-000-0000, English on file
+                 Nia Park #3, 555-500-0000, English on file
+                 Zoe Ali #4, 555-000-0001, English on file
+                 Zoe Ali #5, 555-000-0000, English on file
+        day 1 18:00  Ann is given Nia Park #0
+        day 1 18:00  Cruz is given Nia Park #3
+        day 1 18:00  Ben is given Zoe Ali #4
+        day 1 18:07  Ben has talked with Zoe Ali #4
+        day 1 18:07  Zoe Ali #5 is merged into Zoe Ali #4
+        day 1 18:10  Ann has talked with Nia Park #0
+        day 1 18:11  Cruz has talked with Nia Park #3
+        day 1 18:17  Nia Park #3 is merged into Nia Park #0
+
+    The two versions differed on 1 of 29 requests for a number.
+    How often each version                             old  new
+      rings a household that asked not to be called      0    0
+      rings a household that's with another volunteer    0    0
+      passes over a callback that's due                  0    0
+      rings someone in a language they don't speak       0    0
+      rings a household that's waiting for a callback    0    0
+      rings a household that's cooling off               1    0
+
+    """
+}
