@@ -236,3 +236,47 @@ test "on whole evenings, each new choice and each verdict is the model's" (
 
   expect turns == []
 }
+
+// Checks the time of the office's work in each history that's shown, and says whether any was late.
+fn check_office_times(plan: Plan) -> Bool {
+  (invented, errands) = town_and_errands(plan)
+  var has_waited = false
+  for household in turns_of(plan).flat_map(turn => turn.households) {
+    for entry in household.entries {
+      task: Task = match entry.event {
+        :wrote_in => :write_in(entry.contact)
+        :merged_into(kept) => :merge(Duplicate { kept, dropped: entry.contact })
+        :given_to(_) | :reported(_, _) => continue
+      }
+
+      came = errands.first_where(errand => errand.task == task)?.at else panic("it never came")
+      expect entry.at >= came
+      if entry.at == came { continue }
+
+      // Both households were still on a call when that minute ended.
+      var model = Model(invented.contacts)
+      for earlier in household.entries {
+        if earlier.at <= came { model.hear(earlier.contact, earlier.event, earlier.at) }
+      }
+
+      expect entry.event is :merged_into(kept) and model.must_merge_wait(kept, entry.contact)
+      has_waited = true
+    }
+  }
+
+  has_waited
+}
+
+test "a history has the office's work at the minute that it came" (
+  seed: Int,
+  lead: Version,
+  volunteers: Few,
+  households: Street,
+) {
+  _ = check_office_times(Plan { seed, evenings: 3, households, volunteers, lead })
+}
+
+test "a merge is only later than that if both its households were on a call" {
+  lead = each(Version.all)
+  expect check_office_times(Plan { seed: 1019, evenings: 1, households: 1, volunteers: 2, lead })
+}

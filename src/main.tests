@@ -304,3 +304,53 @@ test "a merge can join a household that an earlier merge made" {
 
     """
 }
+
+test "a request to the office is shown at the minute that it came" {
+  expect output_of("--seed 2385 --evenings 1 --households 2 --volunteers 1 --lead new") == """
+    day 1 19:15  Ann (English) asks for a number
+      old: Hugo Park #6
+           WRONG: rings a household that asked not to be called (see Sam Okafor #5, day 1 18:02)
+           WRONG: rings a household that's cooling off (see Luis Park #4, day 1 18:15)
+      new: nobody
+      household: Luis Park #4, 555-000-0001, English on file
+                 Sam Okafor #5, 555-000-0001, English on file
+                 Hugo Park #6, 555-000-0001, English on file
+        day 1 18:00  Ann is given Luis Park #4
+        day 1 18:02  Sam Okafor #5 writes to the office, and asks not to be called
+        day 1 18:15  Ann has talked with Luis Park #4
+
+    day 1 19:30  Ann (English) asks for a number
+      old: Hugo Park #6
+           WRONG: rings a household that asked not to be called (see Sam Okafor #5, day 1 18:02)
+           WRONG: rings a household that's cooling off (see Luis Park #4, day 1 18:15)
+      new: nobody
+      household: Luis Park #4, 555-000-0001, English on file
+                 Sam Okafor #5, 555-000-0001, English on file
+                 Hugo Park #6, 555-000-0001, English on file
+        day 1 18:00  Ann is given Luis Park #4
+        day 1 18:02  Sam Okafor #5 writes to the office, and asks not to be called
+        day 1 18:15  Ann has talked with Luis Park #4
+
+    day 1 19:45  Ann (English) asks for a number
+      old: Hugo Park #6
+           WRONG: rings a household that asked not to be called (see Sam Okafor #5, day 1 18:02)
+           WRONG: rings a household that's cooling off (see Luis Park #4, day 1 18:15)
+      new: nobody
+      household: Luis Park #4, 555-000-0001, English on file
+                 Sam Okafor #5, 555-000-0001, English on file
+                 Hugo Park #6, 555-000-0001, English on file
+        day 1 18:00  Ann is given Luis Park #4
+        day 1 18:02  Sam Okafor #5 writes to the office, and asks not to be called
+        day 1 18:15  Ann has talked with Luis Park #4
+
+    The two versions differed on 3 of 8 requests for a number.
+    How often each version                             old  new
+      rings a household that asked not to be called      3    0
+      rings a household that's with another volunteer    0    0
+      passes over a callback that's due                  0    0
+      rings someone in a language they don't speak       0    0
+      rings a household that's waiting for a callback    0    0
+      rings a household that's cooling off               3    0
+
+    """
+}
