@@ -60,8 +60,8 @@ versions from the history alone. The proofs cover calls that return, and don't r
 **What it remembers:**
 - A phone number that's accepted is read as its last ten digits. Everyone on a number is in one
   household, a merge joins two and no others, and nothing splits one.
-- A request not to be called, on a call or to the office, stops that number and no other. Nothing
-  else stops a number or takes a request back, and after a merge it covers both households.
+- A request not to be called, on a call or to the office, stops its record's number and no other.
+  Nothing else stops a number or takes a request back, and after a merge it covers both households.
 - A report ends that volunteer's call and no other. It counts one attempt, cools the household off
   for the periods above, and settles or adds only that person's callbacks, as NOTES.md says.
 - A merge loses no callback, attempt, talk or cooling off, and the kept record's requested language
@@ -73,6 +73,9 @@ versions from the history alone. The proofs cover calls that return, and don't r
 **A run that finishes:**
 - Every report that a volunteer has to make is passed on before the evening closes, and there are as
   many closings as evenings.
+- Each request not to be called that comes to the office, and each merge that needn't wait, takes
+  effect in the minute that it comes, even if nobody asks for a number then. That the history shows
+  that time is only tested.
 - Before anyone is chosen, and once an evening has closed, every request not to be called and every
   merge that has come to the office has taken effect. The one exception is a merge of two households
   that are both with other volunteers.
@@ -90,7 +93,7 @@ versions from the history alone. The proofs cover calls that return, and don't r
 - That each household is shown with its whole history, the summary's counts, and all that's printed.
 - That every ten-digit number is accepted, and that no two volunteers have the same name.
 - The old queue, reading the contact records from it, and passing each event to it and the referee.
-- The invented town and evenings: their hours, and that the office's work all comes within them.
+- The invented town and evenings, and their hours.
 
 ## What's checked as it runs
 The run ends with 3 unless the old queue's records are numbered in order and have ten-digit phone

@@ -28,6 +28,12 @@ fn time_of(evening: Int, minute: Int) -> Moment {
   Moment.epoch() + 24h * evening + 18h + 1m * minute
 }
 
+spec fn is_a_calling_minute(time: Moment, evenings: Int) -> Bool {
+  minutes = (time - time_of(0, 0)).seconds() / 60
+  (evening, minute) = (minutes / (24 * 60), minutes % (24 * 60))
+  0 <= evening < evenings and 0 <= minute < calling_minutes and time == time_of(evening, minute)
+}
+
 // A volunteer's place for one evening. When they're next free, they report and then ask again.
 data Seat { volunteer: Volunteer, free_at: Int = 0, to_report: Outcome? = none }
 
@@ -77,6 +83,12 @@ spec fn Player.has_lost_none_of(self, errands: [Errand]) -> Bool {
   every errand in errands { @errands.has(errand) or is_done(@shadow.book, errand.task) }
 }
 
+spec fn were_run_on_time(errands: [Errand], until: Moment) -> Bool {
+  every errand in errands {
+    errand.at >= until or Player.run_errands(_, errand.at) called
+  }
+}
+
 // Passes each request for a number to `on_turn`, with the contact file.
 pub fn play<E>(plan: Plan, on_turn: fn([Contact], Turn) fails E) {
   claim if succeeds { Shadow.close_evening.calls.size == plan.evenings }
@@ -107,6 +119,12 @@ pub fn play<E>(plan: Plan, on_turn: fn([Contact], Turn) fails E) {
     }
   }
 
+  // The errands are run in the very minute that each one comes, even if nobody asks for a number
+  // then. So none is first tried, and recorded, at a later time.
+  claim before Player.run_errands(_, now) {
+    any invent_errands returned all_errands { were_run_on_time(all_errands, now) }
+  }
+
   var rng = random.new(plan.seed)
   invented = Town.invent(edit rng, plan.households)
   errands = invent_errands(edit rng, invented, plan.evenings)
@@ -116,15 +134,18 @@ pub fn play<E>(plan: Plan, on_turn: fn([Contact], Turn) fails E) {
 
   for evening in 0..plan.evenings {
     invariant player.has_lost_none_of(planned)
+    invariant were_run_on_time(planned, time_of(evening, 0))
 
     var seats =
       List.filled_by(plan.volunteers, position => Seat { volunteer: town.volunteer(position) })
     for minute in 0..calling_minutes + longest_call_minutes {
       invariant player.has_lost_none_of(planned)
+      invariant were_run_on_time(planned, time_of(evening, minute))
 
       player.run_errands(time_of(evening, minute))
       for position, edit seat in seats {
         invariant player.has_lost_none_of(planned)
+        invariant were_run_on_time(planned, time_of(evening, minute + 1))
         invariant every i in 0..seats.size {
           reports_in_time(seats[i], if i < position { minute + 1 } else { minute })
         }
@@ -150,6 +171,7 @@ pub fn play<E>(plan: Plan, on_turn: fn([Contact], Turn) fails E) {
 
 fn invent_errands(edit rng: Rng, invented: Town, evenings: EveningCount) -> List<Errand> {
   claim is_latest_first(result)
+  claim every errand in result { is_a_calling_minute(errand.at, evenings) }
 
   var tasks = invented.duplicates.map(duplicate => Task.merge(duplicate))
   for contact in invented.contacts {
@@ -180,6 +202,18 @@ fn Player.run_errands(edit self, now: Moment) {
   claim if succeeds {
     @has_lost_none_of(old @errands)
       and every errand in @errands { errand.at > now or must_wait(@shadow.book, errand.task) }
+  }
+
+  // Nothing is passed on before it has come, or with any time but the present.
+  claim before Shadow.write_in(_, contact, time) {
+    time == now
+      and any errand in old @errands { errand.at <= now and errand.task == :write_in(contact) }
+  }
+
+  claim before Shadow.merge(_, kept, dropped, time) {
+    time == now and any errand in old @errands {
+      errand.at <= now and errand.task == :merge(Duplicate { kept, dropped })
+    }
   }
 
   // No call is ended, and no earlier errand is undone.
