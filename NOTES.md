@@ -21,7 +21,7 @@ These are for the new selection. The old queue breaks the first four, and the co
 - A merge is made in the minute that it comes, unless it's of two households that are both on a call. Then it's made once either is free: before anyone else is chosen, at the start of the next minute or as the evening closes, whichever is first. Both versions hear of it at the same moment, whichever leads.
 - A merge joins the households on both numbers, and a request not to be called from either covers both for good.
 - In a merge, the record that's kept gains the other's attempts and callbacks, and is rung on its own number. If both had asked for a language, its own stands for fresh calls.
-- A call that's under way goes on through a merge, and holds the whole joined household until it ends. If its record is merged away, its report or its closing with no report counts in full for the record that's kept, and names that one in the history. The earlier "is given" line stays as it was, and is what a WRONG line cites for the call.
+- A call that's under way goes on through a merge, and holds the whole joined household until it ends. If its record is merged away, its report or its closing with no report counts in full for the record that's kept, and names that one in the history. So no answer settles a due callback that either record was promised. The earlier "is given" line stays as it was, and is what a WRONG line cites for the call.
 - A request not to be called can also come to the office at any time. It doesn't end a call that's under way.
 - An unreported call holds its household until its volunteer asks again or the evening closes.
 - A phone number has ten digits, which may follow a 1. A record with any other number ends the run.
