@@ -60,9 +60,9 @@ test "a callback stands until the person is reached, or is rung once it's due" {
 test "a new callback replaces the last, and its language is remembered" {
   var book = Book(street())
   book.ring(omar, call_back(30))
-  book.ring(omar, call_back(90, :spanish), 30)
+  book.ring(omar, call_back(90, "Spanish"), 30)
   expect book.promises.map(promise => promise.callback.due) == [at(90)]
-  expect book.records[omar].language() == :spanish
+  expect book.records[omar].language() == "Spanish"
 }
 
 test "a merge joins the households on both numbers, and no others" {
@@ -77,22 +77,22 @@ test "the record that's kept takes over the callback and the attempts" {
   var book = Book(street())
   book.ring(rosa, :no_answer)
   book.ring(rosa_again, :talked)
-  book.ring(rosa_again, call_back(30, :spanish))
+  book.ring(rosa_again, call_back(30, "Spanish"))
   book.merge(rosa, rosa_again)
   expect book.promises.map(promise => promise.contact) == [rosa]
 
   record = book.records[rosa]
-  expect record.attempts == 3 and record.has_talked and record.language() == :spanish
+  expect record.attempts == 3 and record.has_talked and record.language() == "Spanish"
 }
 
 test "if both records have asked for a language, the one that's kept stands" {
   (kept, dropped) = each((rosa, rosa_again), (rosa_again, rosa))
   var book = Book(street())
-  book.ring(kept, call_back(30, :spanish))
-  book.ring(dropped, call_back(40, :vietnamese))
+  book.ring(kept, call_back(30, "Spanish"))
+  book.ring(dropped, call_back(40, "Vietnamese"))
   book.merge(kept, dropped)
-  expect book.records[kept].language() == :spanish
-  expect book.promises.map(promise => promise.callback.language) == [:spanish, :vietnamese]
+  expect book.records[kept].language() == "Spanish"
+  expect book.promises.map(promise => promise.callback.language) == ["Spanish", "Vietnamese"]
 }
 
 test "a merge waits only while both households are on a call" {
@@ -121,7 +121,7 @@ test "a report counts as much if its record was merged away during the call" {
     Outcome.no_answer,
     Outcome.do_not_call,
     Outcome.unfinished,
-    call_back(90, :spanish),
+    call_back(90, "Spanish"),
   )
 
   // In one book the merge comes during the call, and in the other before it.

@@ -1,11 +1,8 @@
 // The words that both queues share: contacts, volunteers, and what can come of a call.
 import ./phone { Number }
 
-pub table Language | title: Str {
-  english          | "English"
-  spanish          | "Spanish"
-  vietnamese       | "Vietnamese"
-}
+// Any name, which is matched exactly.
+pub type Language = Text
 
 // A record's position in the contact file. It isn't reused after a merge.
 pub type ContactId = Size

@@ -139,7 +139,7 @@ test "a request that's reported after the last number is handed out still counts
   invented = Town.invent(edit rng, 1)
   both = Shadow(OldQueue.open(invented.contacts), :new)
   var player = Player { rng, town: invented, shadow: both, errands: [] }
-  everyone = Volunteer { name: "Ann", languages: Language.all }
+  everyone = Volunteer { name: "Ann", languages: helpers.dao.languages }
   expect player.shadow.ask(everyone, time_of(0, 119)).rung == 0
 
   minute = each(120, 144)

@@ -1,9 +1,17 @@
 // A few people and volunteers for tests.
 import ./campaign { Callback, Contact, ContactId, Language, Outcome, Volunteer }
 
-pub const ann = Volunteer { name: "Ann", languages: [:english] }
-pub const ben = Volunteer { name: "Ben", languages: [:english] }
-pub const cruz = Volunteer { name: "Cruz", languages: [:english, :spanish] }
+// Generated tests draw from just a few languages, so that people often share one.
+pub table Spoken | language: Str {
+  english        | "English"
+  spanish        | "Spanish"
+  vietnamese     | "Vietnamese"
+}
+
+pub const ann = Volunteer { name: "Ann", languages: ["English"] }
+pub const ben = Volunteer { name: "Ben", languages: ["English"] }
+pub const cruz = Volunteer { name: "Cruz", languages: ["English", "Spanish"] }
+pub const dao = Volunteer { name: "Dao", languages: ["English", "Spanish", "Vietnamese"] }
 
 // Rosa, Luis and their lodger Tom share a phone. Rosa has a second record, on Kim's phone.
 pub const rosa: ContactId = 0
@@ -27,7 +35,7 @@ pub fn street() -> List<Contact> {
 pub fn contacts_of(rows: [(Str, Str, Str)]) -> List<Contact> {
   var contacts = List<Contact>()
   for id, (first_name, last_name, phone) in rows {
-    contacts.push(Contact { id, first_name, last_name, phone, language: :english })
+    contacts.push(Contact { id, first_name, last_name, phone, language: "English" })
   }
 
   contacts
@@ -36,6 +44,6 @@ pub fn contacts_of(rows: [(Str, Str, Str)]) -> List<Contact> {
 // Returns the moment that's this many minutes after 18:00 on the first day.
 pub fn at(minutes: Int) -> Moment { Moment.epoch() + 18h + 1m * minutes }
 
-pub fn call_back(minutes: Int, language: Language = :english) -> Outcome {
+pub fn call_back(minutes: Int, language: Language = "English") -> Outcome {
   :call_back(Callback { due: at(minutes), language })
 }

@@ -2,9 +2,10 @@
 from __future__ import annotations
 
 from datetime import datetime
+from sys import intern
 
 from callqueue import CallQueue, Record
-from stet import Contact, Language, Outcome, Volunteer
+from stet import Contact, Outcome, Volunteer
 
 
 class OldQueue:
@@ -13,17 +14,18 @@ class OldQueue:
 
     @staticmethod
     def open(contacts: list[Contact]) -> OldQueue:
-        records = [Record(c.id, c.first_name, c.last_name, c.phone, c.language.value) for c in contacts]
+        # Every request compares each record's language, which is quicker if they share one string.
+        records = [Record(c.id, c.first_name, c.last_name, c.phone, intern(c.language)) for c in contacts]
         return OldQueue(CallQueue(records))
 
     def contacts(self) -> list[Contact]:
         return [
-            Contact(r.id, r.first_name, r.last_name, r.phone, Language(r.language))
+            Contact(r.id, r.first_name, r.last_name, r.phone, r.language)
             for r in self.queue.records.values()
         ]
 
     def choose(self, volunteer: Volunteer, now: datetime) -> int | None:
-        return self.queue.next_for(volunteer.name, {language.value for language in volunteer.languages}, now)
+        return self.queue.next_for(volunteer.name, set(map(intern, volunteer.languages)), now)
 
     def start_call(self, volunteer: str, contact: int, now: datetime) -> None:
         self.queue.check_out(volunteer, contact, now)

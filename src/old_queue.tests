@@ -27,7 +27,7 @@ test "it rings whoever has been tried least, and gives up after three attempts" 
 }
 
 test "it needs a volunteer who speaks the language on file" {
-  queue = OldQueue.open([Contact { ..street()[0], language: :spanish }])
+  queue = OldQueue.open([Contact { ..street()[0], language: "Spanish" }])
   expect queue.choose(ann, at(0)) is none
   expect queue.choose(cruz, at(0)) == rosa
 }
@@ -57,7 +57,7 @@ test "a merge loses the request on the record that it drops" {
 
 test "a callback is saved for whoever promised it, whatever its language" {
   var queue = OldQueue.open(street())
-  queue.ring(omar, call_back(10, :spanish))
+  queue.ring(omar, call_back(10, "Spanish"))
   expect queue.choose(ann, at(9)) == rosa and queue.choose(ann, at(10)) == omar
   expect queue.choose(cruz, at(39)) == rosa and queue.choose(cruz, at(40)) == omar
 }

@@ -44,7 +44,7 @@ test "a household is with a volunteer until that volunteer reports" {
 
 test "passing over a due callback is a fault only for someone who speaks its language" {
   var referee = new_referee()
-  referee.see_call(omar, call_back(30, :spanish))
+  referee.see_call(omar, call_back(30, "Spanish"))
   choice: ContactId? = each(some(rosa), none)
   expect referee.broken(choice, cruz, 30) == [:callbacks_first]
   expect referee.broken(choice, cruz, 29) == [] and referee.broken(choice, ann, 30) == []
@@ -75,13 +75,13 @@ test "a callback is still owed after an unfinished call, an early one or a merge
 
 test "a callback can't be made early, to a housemate or in another language" {
   var referee = new_referee()
-  referee.see_call(rosa, call_back(2000, :spanish))
+  referee.see_call(rosa, call_back(2000, "Spanish"))
   expect referee.broken(each(rosa, tom), cruz, 1999) == [:promised_time]
   expect referee.broken(rosa, ann, 2000) == [:language, :promised_time]
 }
 
 test "the language on file counts until the person asks for another" {
-  referee = Referee(History([Contact { ..street()[0], language: :spanish }]))
+  referee = Referee(History([Contact { ..street()[0], language: "Spanish" }]))
   expect referee.judge(rosa, ann, at(0)) == [Fault { rule: :language, evidence: none }]
 }
 

@@ -35,7 +35,7 @@ test "a household stays with its volunteer, however long the call takes" {
 
 test "a due callback goes to anyone who speaks its language, even while the household cools off" {
   var book = Book(street())
-  ring(edit book, omar, call_back(30, :spanish))
+  ring(edit book, omar, call_back(30, "Spanish"))
   expect next_for(book, cruz, 29) == rosa and next_for(book, cruz, 30) == omar
   expect next_for(book, ann, 30) == rosa
 }
@@ -57,7 +57,7 @@ test "a due callback gives way to a housemate's request or call" {
 
 test "nobody in a household gets a fresh call while it's waiting for a callback" {
   var book = Book(street()[..3])
-  ring(edit book, rosa, each(call_back(1_000_000), call_back(30, :spanish)))
+  ring(edit book, rosa, each(call_back(1_000_000), call_back(30, "Spanish")))
   expect next_for(book, ann, 5000) is none
 }
 

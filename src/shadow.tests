@@ -1,5 +1,6 @@
-import ./campaign { Language }
-import ./helpers { ann, at, ben, call_back, cruz, kim, luis, omar, rosa, rosa_again, street, tom }
+import ./helpers {
+  Spoken, ann, at, ben, call_back, cruz, dao, kim, luis, omar, rosa, rosa_again, street, tom,
+}
 import ./history { Event }
 import ./model { Model }
 import ./old_queue { Legacy }
@@ -40,11 +41,18 @@ test "the old queue would ring a number whose request was lost in a merge" {
 test "the old queue would pass over a callback in another language" {
   var shadow = shadow_of_street(:old)
   _ = shadow.ask(ann, at(0))
-  shadow.report("Ann", call_back(10, :spanish), at(1))
+  shadow.report("Ann", call_back(10, "Spanish"), at(1))
   turn = shadow.ask(cruz, at(10))
   expect turn.old_pick.broken().has(:callbacks_first)
   expect turn.new_pick == Pick { contact: rosa, faults: [] }
-  expect turn.callback == Callback { due: at(10), language: :spanish }
+  expect turn.callback == Callback { due: at(10), language: "Spanish" }
+}
+
+test "a language is any name, and both versions match it exactly" {
+  (spoken, rung) = each(("Somali", some(rosa)), ("somali", none), ("Somali ", none))
+  var shadow = Shadow(OldQueue.open([Contact { ..street()[0], language: "Somali" }]), :old)
+  turn = shadow.ask(Volunteer { name: "Faduma", languages: [spoken] }, at(0))
+  expect turn.old_pick == Pick { contact: rung, faults: [] } and turn.new_pick == turn.old_pick
 }
 
 test "an unreported call ends when its volunteer asks again, or when the evening closes" {
@@ -93,7 +101,7 @@ test "records that are misnumbered, or that change behind the book's back, are r
 type Who = Int where 0 <= it < 3
 type Person = Int where 0 <= it < 6
 type Delay = Int where -5 <= it <= 90
-type Result = talked | no_answer | call_back(Delay, Language) | do_not_call
+type Result = talked | no_answer | call_back(Delay, Spoken) | do_not_call
 
 type Step =
   | ask(Who)
@@ -108,7 +116,7 @@ fn outcome_of(result: Result, minutes: Int) -> Outcome {
   match result {
     :talked => :talked
     :no_answer => :no_answer
-    :call_back(delay, language) => call_back(minutes + delay, language)
+    :call_back(delay, spoken) => call_back(minutes + delay, spoken.language)
     :do_not_call => :do_not_call
   }
 }
@@ -219,12 +227,12 @@ fn Comparison.check_referee(self, volunteer: Volunteer, now: Moment) {
 
 test "whatever happens, the new selection, the referee and the histories agree with the model" (
   lead: Version,
-  omar_speaks: Language,
+  omar_speaks: Spoken,
   steps: List<Step>,
 ) {
-  volunteers = [ann, cruz, Volunteer { name: "Dao", languages: Language.all }]
+  volunteers = [ann, cruz, dao]
   var contacts = street(), minutes = 0
-  contacts[omar].language = omar_speaks
+  contacts[omar].language = omar_speaks.language
   var both = Comparison { shadow: Shadow(OldQueue.open(contacts), lead), model: Model(contacts) }
   for step in steps {
     now = at(minutes)

@@ -42,15 +42,15 @@ pub fn Town.invent(edit rng: Rng, households: HouseholdCount) -> Town {
 fn Town.add_household(edit self, edit rng: Rng, number: Int) {
   family_name = one_of(edit rng, last_names)
   spoken: Language = match rng.below(10) {
-    0..=6 => :english
-    7..=8 => :spanish
-    else => :vietnamese
+    0..=6 => "English"
+    7..=8 => "Spanish"
+    else => "Vietnamese"
   }
 
   size = if rng.chance(0.7) { 1 } else { rng.between(2, 3) }
   for first_name in rng.sample(first_names, size) {
     last_name = if rng.chance(0.8) { family_name } else { one_of(edit rng, last_names) }
-    language = if rng.chance(0.8) { spoken } else { Language.english }
+    language = if rng.chance(0.8) { spoken } else { "English" }
     phone = spell(edit rng, number)
     @contacts.push(Contact { id: @contacts.size, first_name, last_name, phone, language })
     @spoken.push(spoken)
@@ -86,9 +86,9 @@ pub fn volunteer(position: Size) -> Volunteer {
   Volunteer {
     name: if round == 0 { name } else { "{name} {round + 1}" },
     languages: match position % 4 {
-      1 => [:english, :spanish]
-      3 => [:english, :vietnamese]
-      else => [:english]
+      1 => ["English", "Spanish"]
+      3 => ["English", "Vietnamese"]
+      else => ["English"]
     },
   }
 }

@@ -14,7 +14,7 @@ pub fn describe(contacts: [Contact], turn: Turn) -> Text {
     return ""
   }
 
-  languages = turn.volunteer.languages.map(language => language.title).join(", ")
+  languages = turn.volunteer.languages.join(", ")
   var text = "{clock(turn.at)}  {turn.volunteer.name} ({languages}) asks for a number\n"
   text += describe_pick(contacts, "old", turn.old_pick, none)
   text += describe_pick(contacts, "new", turn.new_pick, turn.callback)
@@ -40,7 +40,7 @@ fn describe_household(contacts: [Contact], household: Household) -> Text {
   for position, member in household.members {
     contact = contacts[member]
     heading = if position == 0 { "household:" } else { "".pad_end(10) }
-    text += "  {heading} {name(contact)}, {contact.phone}, {contact.language.title} on file\n"
+    text += "  {heading} {name(contact)}, {contact.phone}, {contact.language} on file\n"
   }
 
   for entry in household.entries {
@@ -71,7 +71,7 @@ fn describe_outcome(volunteer: Str, who: Str, outcome: Outcome) -> Text {
   }
 }
 
-fn terms(callback: Callback) -> Text { "in {callback.language.title}, due {clock(callback.due)}" }
+fn terms(callback: Callback) -> Text { "in {callback.language}, due {clock(callback.due)}" }
 
 fn name(contact: Contact) -> Text { "{contact.first_name} {contact.last_name} #{contact.id}" }
 

@@ -31,7 +31,7 @@ test "a differing choice is printed with both households" {
 test "a callback is printed with its terms, and one version may have nobody to ring" {
   var both = Shadow(OldQueue.open(street()[..1]), :old)
   _ = ask(edit both, ann, 0)
-  both.report("Ann", call_back(24 * 60, :spanish), at(3))
+  both.report("Ann", call_back(24 * 60, "Spanish"), at(3))
   expect ask(edit both, cruz, 24 * 60 + 5) == """
     day 2 18:05  Cruz (English, Spanish) asks for a number
       old: nobody
