@@ -13,7 +13,7 @@ import ./evenings { EveningCount, Plan, VolunteerCount }
 import ./shadow { Shadow, Version }
 import ./tally { Tally }
 import ./town { HouseholdCount }
-import ./transcript
+import ./transcript { Legend }
 
 // Plays invented evenings of campaign calls through the old queue and the new selection, and prints
 // each choice that differs or breaks a rule.
@@ -44,7 +44,7 @@ fn run(options: Options) -> Tally {
       Plan { seed, evenings: count, households, volunteers, lead },
       (contacts, turn) => {
         totals.add(turn)
-        print(transcript.describe(contacts, turn))
+        print(transcript.describe(Legend { contacts }, turn))
       },
     )
 

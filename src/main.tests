@@ -27,7 +27,7 @@ test "the output is each request's description, in order, and then the summary o
   var expected = "", totals = Tally()
   plan = Plan { seed: 1, evenings: 3, households: 120, volunteers: 4, lead: :old }
   evenings.play(plan, (contacts, turn) => {
-    expected += transcript.describe(contacts, turn)
+    expected += transcript.describe(Legend { contacts }, turn)
     totals.add(turn)
   })
 

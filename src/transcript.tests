@@ -5,7 +5,7 @@ import ./shadow { Shadow, Version }
 
 fn ask(edit both: Shadow, volunteer: campaign.Volunteer, minutes: Int) -> Text {
   turn = both.ask(volunteer, at(minutes))
-  describe(both.contacts(), turn)
+  describe(Legend { contacts: both.contacts() }, turn)
 }
 
 test "a differing choice is printed with both households" {
@@ -60,9 +60,17 @@ test "a fault is printed even if both versions make the same choice" {
     rung: omar,
   }
 
-  expect describe(street(), turn).count("WRONG: rings someone in a language they don't speak\n")
+  expect describe(Legend { contacts: street() }, turn)
+      .count("WRONG: rings someone in a language they don't speak\n")
     == 2
-  expect describe(street(), turn).count("household: ") == 3
+  expect describe(Legend { contacts: street() }, turn).count("household: ") == 3
+}
+
+test "a real file's records go by its own ids, and its times by their dates" {
+  ids: List<Text> = ["V9"]
+  entry = Entry { at: at(0), contact: rosa, event: :reported("Ann", call_back(24 * 60 + 5)) }
+  expect describe_entry(Legend { contacts: street(), ids: ids[..] }, entry)
+    == "Ann promises Rosa Diaz #V9 a callback in English, due 1970-01-02 18:05"
 }
 
 test "every other kind of entry" {
@@ -78,13 +86,15 @@ test "every other kind of entry" {
     ),
   )
 
-  expect describe_entry(street(), Entry { at: at(0), contact: rosa, event }) == words
+  expect describe_entry(Legend { contacts: street() }, Entry { at: at(0), contact: rosa, event })
+    == words
 }
 
 test "on whole evenings, every fault is printed, with each member and entry of its households" {
   plan = Plan { seed: 3, evenings: 3, households: 40, volunteers: 4, lead: each(Version.all) }
   evenings.play(plan, (contacts, turn) => {
-    text = describe(contacts, turn)
+    legend = Legend { contacts }
+    text = describe(legend, turn)
     faults = turn.old_pick.faults + turn.new_pick.faults
     if faults.is_empty() and turn.old_pick.contact == turn.new_pick.contact { return }
     expect text.count("WRONG: ") == faults.size
@@ -97,6 +107,6 @@ test "on whole evenings, every fault is printed, with each member and entry of i
 
     entries = turn.households.flat_map(household => household.entries)
     expect text.lines().filter(line => line.starts_with("    day ")).map(line => Text(line))
-      == entries.map(entry => "    {clock(entry.at)}  {describe_entry(contacts, entry)}")
+      == entries.map(entry => "    {legend.clock(entry.at)}  {describe_entry(legend, entry)}")
   })
 }
