@@ -17,6 +17,20 @@ pub fn parse(spelling: Str) -> Number? {
   Number(try national.to_int())
 }
 
+const punctuation = ascii_set(" +-.()")
+
+// Says whether it's a number and nothing else. `parse` alone would count an extension's digits.
+pub fn is_plain(spelling: Str) -> Bool {
+  parse(spelling) is not none
+    and spelling.bytes.all(byte => byte.is_digit() or punctuation.has(byte))
+}
+
+expect is_plain(each("2025550100", "1-202-555-0100", " +1 (202) 555.0100 "))
+
+expect not is_plain(
+  each("", "555-0100", "2-202-555-0100", "555-0100 x123", "202/555-0100", "202,555,0100")
+)
+
 test "every spelling of a number is the same number" {
   expect parse(each("2025550100", "202-555-0100", "(202) 555-0100", "+1 202 555 0100"))
     == Number(2025550100)

@@ -1,0 +1,39 @@
+// Reads the campaign's own contact file.
+import ./campaign { Contact, ContactId }
+import ./phone
+import ./sheet { BadLine, BadRow }
+
+pub const header = "id,first_name,last_name,phone,language"
+
+// `ids` has each contact's own id, in the file's order.
+pub data ContactFile { contacts: List<Contact>, ids: List<Text> }
+
+pub data BadContacts { lines: List<BadLine> }
+
+pub fn read(file: [u8]) -> ContactFile {
+  var contacts = List<Contact>(), ids = Set<Text>()
+  lines = sheet.read(file, header, cells => {
+    [id, first_name, last_name, spelling, language] = cells else panic("there are five columns")
+    var reasons = List<Text>()
+
+    // A bad row takes its id too, so that a repeat of it is reported in the same run.
+    if id.is_empty() {
+      reasons.push("the id is empty")
+    } else if not ids.add(id) {
+      reasons.push("the id \"{id}\" is already used")
+    }
+
+    if not phone.is_plain(spelling) {
+      reasons.push(
+        "the phone \"{spelling}\" has to be ten digits, which may follow a 1, with only spaces and +-.()"
+      )
+    }
+
+    if language.is_empty() { reasons.push("the language is empty") }
+    if not reasons.is_empty() { fail BadRow { reason: reasons.join("; ") } }
+    contacts.push(Contact { id: contacts.size, first_name, last_name, phone: spelling, language })
+  })
+
+  if not lines.is_empty() { fail BadContacts { lines } }
+  ContactFile { contacts, ids: ids.keys() }
+}
