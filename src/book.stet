@@ -302,11 +302,12 @@ fn Book.has_call_to(self, household: Number) -> Bool {
   @calls.any(call => @records[call.contact].household == household)
 }
 
-fn Book.merge_refusal(self, kept: ContactId, dropped: ContactId) -> MergeRefusal? {
+fn Book.merge_refusal(self, kept: ContactId, dropped: ContactId, can_wait: Bool) -> MergeRefusal? {
   if kept == dropped or @records[kept].is_merged_away or @records[dropped].is_merged_away {
     return :not_two_records
   }
 
+  if not can_wait { return none }
   (own, other) = (@records[kept].household, @records[dropped].household)
   if own != other and @has_call_to(own) and @has_call_to(other) { :both_on_a_call } else { none }
 }
@@ -355,14 +356,15 @@ pub spec fn has_the_same_calls(before: Book, after: Book) -> Bool {
 }
 
 // Merges two records of one person, which makes one household of both their numbers. A call to the
-// dropped record goes on as a call to the kept one, so that's whose report it will be.
-pub fn Book.merge(edit self, kept: ContactId, dropped: ContactId) {
+// dropped record goes on as a call to the kept one, so that's whose report it will be. A merge
+// that can't wait is made even if that leaves the household with two volunteers.
+pub fn Book.merge(edit self, kept: ContactId, dropped: ContactId, can_wait: Bool = true) {
   require kept < @records.size, dropped < @records.size
   claim fails
     == (kept == dropped
       or (old @records)[kept].is_merged_away
       or (old @records)[dropped].is_merged_away
-      or (old self).are_on_separate_calls(kept, dropped))
+      or (can_wait and (old self).are_on_separate_calls(kept, dropped)))
   claim if fails { identical(self, old self) }
   claim if succeeds {
     @are_housemates(kept, dropped) and @records[dropped].is_merged_away
@@ -370,7 +372,9 @@ pub fn Book.merge(edit self, kept: ContactId, dropped: ContactId) {
 
   // No call is ended, or passed to another volunteer or household.
   claim has_the_same_calls(old self, self)
-  claim if (old self).has_one_volunteer_per_household() { @has_one_volunteer_per_household() }
+  claim if can_wait and (old self).has_one_volunteer_per_household() {
+    @has_one_volunteer_per_household()
+  }
 
   // No other household is drawn in.
   claim every id in 0..@records.size {
@@ -388,7 +392,7 @@ pub fn Book.merge(edit self, kept: ContactId, dropped: ContactId) {
 
   claim if succeeds { is_merged(old self, self, kept, dropped) }
 
-  if @merge_refusal(kept, dropped) is some(refusal) { fail refusal }
+  if @merge_refusal(kept, dropped, can_wait) is some(refusal) { fail refusal }
 
   duplicate = @records[dropped]
   move_household(edit @records, edit @members, duplicate.household, @records[kept].household)

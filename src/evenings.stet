@@ -72,6 +72,7 @@ spec fn is_closed_to(book: Book, contact: ContactId, volunteer: Str) -> Bool {
 // The errands are those still to do.
 type Player { rng: Rng, town: Town, shadow: Shadow, errands: List<Errand> }
   claim is_latest_first(@errands)
+  claim @shadow.lead is not none
 
 spec fn is_latest_first(errands: [Errand]) -> Bool {
   every i in 0..errands.size {

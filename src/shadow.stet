@@ -1,5 +1,6 @@
 // Runs the two versions side by side. Both choose on every request, one of them leads and has its
-// choice rung, and both hear what happened. So they always choose from the same past.
+// choice rung, and both hear what happened. So they always choose from the same past. In a replay
+// neither leads, and the call that's rung is the log's.
 import ./book { Book, Call, Promise, is_on_file }
 import ./campaign { Callback, Contact, ContactId, Outcome, Volunteer }
 import ./history { Entry, History, Household }
@@ -18,6 +19,7 @@ pub data Turn {
   volunteer: Volunteer,
   old_pick: Pick,
   new_pick: Pick,
+  log_pick: Pick? = none,       // What really happened, in a replay.
   callback: Callback?,          // The one that the new pick would keep.
   households: List<Household>,  // Each one that a pick or a fault names, before this call began.
   rung: ContactId?,
@@ -25,9 +27,14 @@ pub data Turn {
 
 pub fn Turn.differs(self) -> Bool { @old_pick.contact != @new_pick.contact }
 
-pub type Shadow { lead: Version, queue: OldQueue, pub readonly book: Book, referee: Referee }
+pub type Shadow {
+  pub readonly lead: Version?,
+  queue: OldQueue,
+  pub readonly book: Book,
+  referee: Referee,
+}
   // While the new selection leads, no household is ever with two volunteers.
-  claim if @lead is :new { @book.has_one_volunteer_per_household() }
+  claim if @lead is some(:new) { @book.has_one_volunteer_per_household() }
 
   // The lead never changes, and whoever is covered by a request not to be called stays covered.
   claim every method {
@@ -52,7 +59,7 @@ pub table WrongAnswer | message: LogLine {
 }
 
 // The contact records are the queue's, which mustn't have been used yet.
-pub fn Shadow.new(take queue: OldQueue, lead: Version) -> Shadow {
+pub fn Shadow.new(take queue: OldQueue, lead: Version?) -> Shadow {
   claim if succeeds { result.lead == lead }
 
   contacts = queue.contacts()
@@ -66,10 +73,13 @@ pub fn Shadow.new(take queue: OldQueue, lead: Version) -> Shadow {
 // This includes the records that have been merged away.
 pub fn Shadow.contacts(self) -> [Contact] { @referee.history.contacts }
 
-// A volunteer who asks without reporting has given up on their last call.
-pub fn Shadow.ask(edit self, volunteer: Volunteer, now: Moment) -> Turn {
+// A volunteer who asks without reporting has given up on their last call. In a replay,
+// `logged` is whom they were really given.
+pub fn Shadow.ask(edit self, volunteer: Volunteer, now: Moment, logged: ContactId? = none) -> Turn {
+  require logged is not some(contact) or (@lead is none and is_on_file(@book.records, contact))
+
   // While the new selection leads, nobody is rung who's covered by a request not to be called.
-  claim if succeeds and @lead is :new and result.rung is some(contact) {
+  claim if succeeds and @lead is some(:new) and result.rung is some(contact) {
     contact < @book.records.size and not @book.is_stopped(contact)
   }
 
@@ -137,7 +147,11 @@ pub fn Shadow.ask(edit self, volunteer: Volunteer, now: Moment) -> Turn {
   }
 
   claim if succeeds {
-    result.rung == if @lead is :new { result.new_pick.contact } else { result.old_pick.contact }
+    match @lead {
+      some(:new) => result.rung == result.new_pick.contact and result.log_pick is none
+      some(:old) => result.rung == result.old_pick.contact and result.log_pick is none
+      none => result.rung == logged and result.log_pick is some(pick) and pick.contact == logged
+    }
   }
 
   // The referee's verdict on the new pick is passed on. No test can show that, since it's never a
@@ -161,14 +175,26 @@ pub fn Shadow.ask(edit self, volunteer: Volunteer, now: Moment) -> Turn {
   new_choice = selection.choose(@book, volunteer, now)
   old_pick = @judged(old_choice, volunteer, now)
   new_pick = @judged(new_choice?.contact(), volunteer, now)
+  log_pick: Pick? = if @lead is none { @judged(logged, volunteer, now) } else { none }
+  picks: List<Pick> = if log_pick is some(pick) {
+    [pick, old_pick, new_pick]
+  } else {
+    [old_pick, new_pick]
+  }
+
   turn = Turn {
     at: now,
     volunteer,
     old_pick,
     new_pick,
+    log_pick,
     callback: if new_choice is some(:callback(promise)) { promise.callback } else { none },
-    households: households_named(@referee.history, [old_pick, new_pick]),
-    rung: if @lead is :old { old_pick.contact } else { new_pick.contact },
+    households: households_named(@referee.history, picks),
+    rung: match @lead {
+      some(:old) => old_pick.contact
+      some(:new) => new_pick.contact
+      none => logged
+    },
   }
 
   if turn.rung is some(contact) {
@@ -239,6 +265,7 @@ pub fn Shadow.write_in(edit self, contact: ContactId, now: Moment) {
   @referee.witness(Entry { at: now, contact, event: :wrote_in })
 }
 
+// A logged merge has already happened, so in a replay it never waits for a call.
 pub fn Shadow.merge(edit self, kept: ContactId, dropped: ContactId, now: Moment) {
   claim if succeeds { book.is_merged(old @book, @book, kept, dropped) }
   claim if fails book.MergeRefusal(_) { identical(@book, old @book) }
@@ -246,12 +273,14 @@ pub fn Shadow.merge(edit self, kept: ContactId, dropped: ContactId, now: Moment)
     == (kept == dropped
       or (old @book).records[kept].is_merged_away
       or (old @book).records[dropped].is_merged_away
-      or (old @book).are_on_separate_calls(kept, dropped))
+      or (@lead is not none and (old @book).are_on_separate_calls(kept, dropped)))
 
   // Any other merge that has to wait for two calls still has to.
-  claim every a in 0..@book.records.size {
-    every b in 0..@book.records.size {
-      if (old @book).are_on_separate_calls(a, b) { @book.are_on_separate_calls(a, b) }
+  claim if @lead is not none {
+    every a in 0..@book.records.size {
+      every b in 0..@book.records.size {
+        if (old @book).are_on_separate_calls(a, b) { @book.are_on_separate_calls(a, b) }
+      }
     }
   }
 
@@ -264,7 +293,7 @@ pub fn Shadow.merge(edit self, kept: ContactId, dropped: ContactId, now: Moment)
     }
   }
 
-  @book.merge(kept, dropped)
+  @book.merge(kept, dropped, can_wait: @lead is not none)
   @queue.merge(kept, dropped)
   @referee.witness(Entry { at: now, contact: dropped, event: :merged_into(kept) })
 }

@@ -6,7 +6,7 @@ import ./model { Model }
 import ./old_queue { Legacy }
 import ./referee { Rule }
 
-fn shadow_of_street(lead: Version) -> Shadow { Shadow(OldQueue.open(street()), lead) }
+fn shadow_of_street(lead: Version?) -> Shadow { Shadow(OldQueue.open(street()), lead) }
 
 fn Pick.broken(self) -> List<Rule> { @faults.map(fault => fault.rule) }
 
@@ -81,6 +81,33 @@ test "a household that only a fault names is shown too" {
   expect households_named(History(street()), [passing_over, Pick { contact: kim, faults: [] }])
       .map(household => household.members[0])
     == [rosa, kim, omar]
+}
+
+test "in a replay the logged call is judged and rung, and its household comes first" {
+  var shadow = shadow_of_street(none)
+  shadow.write_in(omar, at(0))
+  turn = shadow.ask(ann, at(1), logged: omar)
+  expect turn.log_pick?.broken() == [:do_not_call] and not turn.differs()
+  expect turn.households.map(household => household.members[0]) == [omar, rosa]
+  expect shadow.book.calls == [Call { volunteer: "Ann", contact: omar }]
+  expect Legacy.start_call.calls.map(call => call.args.contact) == [omar]
+
+  expect shadow.ask(ann, at(2)).log_pick == Pick { contact: none, faults: [] }
+  expect shadow.book.calls == []
+}
+
+test "a logged merge is made while both households are on a call, and both calls count" {
+  var shadow = shadow_of_street(none)
+  _ = shadow.ask(ann, at(0), logged: rosa)
+  _ = shadow.ask(ben, at(0), logged: rosa_again)
+  shadow.merge(rosa, rosa_again, at(1))
+
+  (first, second) = each(("Ann", "Ben"), ("Ben", "Ann"))
+  shadow.report(first, :no_answer, at(2))
+  expect shadow.judged(kim, cruz, at(2)).broken().has(:one_volunteer)
+  shadow.report(second, call_back(30), at(3))
+  expect shadow.book.records[rosa].attempts == 2
+  expect shadow.ask(cruz, at(30)).new_pick.contact == rosa
 }
 
 test "a choice that isn't on file is refused" {
@@ -173,15 +200,23 @@ fn Comparison.household_of(self, contact: ContactId) -> Household {
   Household { members, entries: @log.filter(entry => members.has(entry.contact)) }
 }
 
-fn Comparison.ask(edit self, volunteer: Volunteer, now: Moment) {
+fn Comparison.ask(edit self, volunteer: Volunteer, now: Moment, logged: ContactId?) {
   @expect_report(volunteer.name, :unfinished, now)
-  turn = @shadow.ask(volunteer, now)
+  turn = @shadow.ask(volunteer, now, logged)
   expect turn.at == now and turn.volunteer == volunteer
   expect turn.new_pick == Pick { contact: @model.next_for(volunteer, now), faults: [] }
   expect turn.callback == @model.next_callback(volunteer, now).map(owed => owed.1)
   expect turn.old_pick.broken() == @model.broken_by(turn.old_pick.contact, volunteer, now)
 
-  for pick in [turn.old_pick, turn.new_pick] {
+  var picks: List<Pick> = [turn.old_pick, turn.new_pick]
+  if @shadow.lead is none {
+    pick = turn.log_pick else panic("a replay judges the logged call")
+    expect pick.contact == logged and turn.rung == logged
+    expect pick.broken() == @model.broken_by(logged, volunteer, now)
+    picks.push(pick)
+  }
+
+  for pick in picks {
     if pick.contact is some(contact) { expect turn.households.has(@household_of(contact)) }
     for entry in pick.faults.filter_map(fault => fault.evidence) {
       expect turn.households.has(@household_of(entry.contact))
@@ -203,7 +238,7 @@ fn Comparison.report(edit self, volunteer: Str, outcome: Outcome, now: Moment) {
 fn Comparison.merge(edit self, kept: ContactId, dropped: ContactId, now: Moment) {
   if kept == dropped or not [kept, dropped].all(id => @model.on_file().has(id)) {
     expect @shadow.merge(kept, dropped, now) fails book.MergeRefusal(:not_two_records)
-  } else if @model.must_merge_wait(kept, dropped) {
+  } else if @shadow.lead is not none and @model.must_merge_wait(kept, dropped) {
     expect @shadow.merge(kept, dropped, now) fails book.MergeRefusal(:both_on_a_call)
   } else {
     @shadow.merge(kept, dropped, now)
@@ -225,18 +260,19 @@ fn Comparison.check_referee(self, volunteer: Volunteer, now: Moment) {
   }
 }
 
-test "whatever happens, the new selection, the referee and the histories agree with the model" (
-  lead: Version,
-  omar_speaks: Spoken,
-  steps: List<Step>,
-) {
+// Each step comes with whom the log gives the volunteer, if it's a request for a number.
+fn compare(lead: Version?, omar_speaks: Spoken, steps: [(Step, Person?)]) {
   volunteers = [ann, cruz, dao]
   var contacts = street(), minutes = 0
   contacts[omar].language = omar_speaks.language
   var both = Comparison { shadow: Shadow(OldQueue.open(contacts), lead), model: Model(contacts) }
-  for step in steps {
+  for (step, person_given) in steps {
     now = at(minutes)
-    if step is :ask(who) | :ring(who, _) { both.ask(volunteers[who], now) }
+    if step is :ask(who) | :ring(who, _) {
+      logged = both.model.on_file().first_where(id => id == person_given)
+      both.ask(volunteers[who], now, logged)
+    }
+
     match step {
       :ask(_) => {}
       :ring(who, result) | :report(who, result) => {
@@ -256,4 +292,19 @@ test "whatever happens, the new selection, the referee and the histories agree w
 
     for volunteer in volunteers { both.check_referee(volunteer, at(minutes)) }
   }
+}
+
+test "whatever happens, the new selection, the referee and the histories agree with the model" (
+  lead: Version,
+  omar_speaks: Spoken,
+  steps: List<Step>,
+) {
+  compare(lead, omar_speaks, steps.map(step => (step, none)))
+}
+
+test "they agree with it in a replay too, whoever was really rung" (
+  omar_speaks: Spoken,
+  steps: List<(Step, Person?)>,
+) {
+  compare(none, omar_speaks, steps)
 }
