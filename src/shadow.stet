@@ -27,6 +27,11 @@ pub data Turn {
 
 pub fn Turn.differs(self) -> Bool { @old_pick.contact != @new_pick.contact }
 
+pub fn Turn.has_fault(self) -> Bool {
+  @old_pick.faults.size + @new_pick.faults.size > 0
+    or (@log_pick is some(pick) and not pick.faults.is_empty())
+}
+
 pub type Shadow {
   pub readonly lead: Version?,
   queue: OldQueue,

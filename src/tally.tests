@@ -27,3 +27,16 @@ test "each version's faults are counted by rule, and only the new one's spoil th
 
     """
 }
+
+test "a log's faults have a column of their own, and don't spoil the run" {
+  right = Pick { contact: kim, faults: [] }
+  wrong = Pick { contact: rosa, faults: [Fault { rule: :do_not_call, evidence: none }] }
+  var tally = Tally(has_log: true)
+  tally.add(Turn { ..turn_of(right, right), log_pick: wrong })
+  expect tally.is_new_faultless()
+  expect tally.summary().lines()[..3] == [
+    "The two versions differed on 0 of 1 requests for a number.",
+    "How often each version                             log  old  new",
+    "  rings a household that asked not to be called      1    0    0",
+  ]
+}

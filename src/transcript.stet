@@ -1,4 +1,4 @@
-// Puts a request for a number into words: both choices, their faults and the households' histories.
+// Puts a request for a number into words: the choices, their faults and the households' histories.
 import ./campaign { Callback, Contact, ContactId, Outcome }
 import ./history { Entry, Household }
 import ./referee { Fault }
@@ -13,14 +13,14 @@ pub data Legend { contacts: [Contact], ids: [Text]? = none }
 pub fn describe(legend: Legend, turn: Turn) -> Text {
   claim result.is_empty()
     == (turn.old_pick.contact == turn.new_pick.contact
-      and turn.old_pick.faults.size + turn.new_pick.faults.size == 0)
+      and turn.old_pick.faults.size + turn.new_pick.faults.size == 0
+      and (turn.log_pick is not some(logged) or logged.faults.is_empty()))
 
-  if not turn.differs() and turn.old_pick.faults.is_empty() and turn.new_pick.faults.is_empty() {
-    return ""
-  }
+  if not turn.differs() and not turn.has_fault() { return "" }
 
   languages = turn.volunteer.languages.join(", ")
   var text = "{legend.clock(turn.at)}  {turn.volunteer.name} ({languages}) asks for a number\n"
+  if turn.log_pick is some(pick) { text += describe_pick(legend, "log", pick, none) }
   text += describe_pick(legend, "old", turn.old_pick, none)
   text += describe_pick(legend, "new", turn.new_pick, turn.callback)
   for household in turn.households { text += describe_household(legend, household) }

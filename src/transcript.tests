@@ -66,6 +66,22 @@ test "a fault is printed even if both versions make the same choice" {
   expect describe(Legend { contacts: street() }, turn).count("household: ") == 3
 }
 
+test "a logged call is printed if it breaks a rule, and not just for being another choice" {
+  var both = Shadow(OldQueue.open(street()), none)
+  first = both.ask(ann, at(0), logged: omar)
+  second = both.ask(ben, at(1), logged: omar)
+  legend = Legend { contacts: street() }
+  expect describe(legend, first) == ""
+  expect describe(legend, second).lines()[..6] == [
+    "day 1 18:01  Ben (English) asks for a number",
+    "  log: Omar Ali #5",
+    "       WRONG: rings a household that's with another volunteer (see Omar Ali #5, day 1 18:00)",
+    "  old: Rosa Diaz #0",
+    "  new: Rosa Diaz #0",
+    "  household: Omar Ali #5, 202-555-0102, English on file",
+  ]
+}
+
 test "a real file's records go by its own ids, and its times by their dates" {
   ids: List<Text> = ["V9"]
   entry = Entry { at: at(0), contact: rosa, event: :reported("Ann", call_back(24 * 60 + 5)) }
