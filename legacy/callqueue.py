@@ -77,7 +77,7 @@ class CallQueue:
             return (0, record.checked_out_at)
         if record.callback_at is not None:
             wait = timedelta() if record.callback_owner == volunteer else CALLBACK_GRACE
-            return (1, record.callback_at) if now >= record.callback_at + wait else None
+            return (1, record.callback_at) if now - record.callback_at >= wait else None
         return None if record.is_finished() else (2, len(record.attempts))
 
     def _is_free(self, record, now):

@@ -165,6 +165,12 @@ pub fn Book.call_of(self, volunteer: Str) -> Int? {
   @calls.find_where(call => call.volunteer == volunteer)
 }
 
+// Says whether anyone in the household has asked not to be called.
+pub fn Book.must_not_call(self, contact: ContactId) -> Bool {
+  housemates = @members.get(@records[contact].household) else panic("every household is listed")
+  housemates.any(id => @stopped.has(@records[id].number))
+}
+
 pub fn Book.start_call(edit self, volunteer: Str, contact: ContactId) {
   require is_on_file(@records, contact), @call_of(volunteer) is none
   claim @calls == old @calls + [Call { volunteer, contact }]

@@ -108,6 +108,14 @@ pub fn Model.is_on_a_call(self, contact: ContactId) -> Bool {
   @calls.any((_, rung) => @people[contact].housemates.has(rung))
 }
 
+// Returns the callbacks for the office to ring: earliest due first, and then the earlier promise.
+pub fn Model.still_owed(self) -> List<(ContactId, Callback)> {
+  dues = Set.of(@owed.map(((_, callback)) => callback.due)).keys().sorted()
+  dues.flat_map(
+    due => @owed.filter(((id, callback)) => callback.due == due and not @people[id].is_stopped)
+  )
+}
+
 fn Model.due_for(self, volunteer: Volunteer, now: Moment) -> List<(ContactId, Callback)> {
   @owed.filter(
     ((_, callback)) => callback.due <= now and volunteer.languages.has(callback.language)
