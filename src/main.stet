@@ -1,33 +1,72 @@
 // who-next [OPTIONS]
+// who-next --contacts FILE --log FILE
 //
-// Exits with 1 if the new selection breaks a rule, with 2 for a wrong option, and with 3 if the old
-// queue or the output fails. Losing Python's process is a panic, which exits with 101. The old
-// queue's faults are expected, and don't change the exit code.
+// Exits with 1 if the new selection breaks a rule, with 2 for a wrong option or a bad file, and
+// with 3 if the old queue or the output fails. Losing Python's process is a panic, which exits
+// with 101. The old queue's faults and the log's are expected, and don't change the exit code.
 import cli
 import glue
 import io
 import system
 import ./book
+import ./call_log { Step }
 import ./campaign
+import ./contact_file { ContactFile }
 import ./evenings { EveningCount, Plan, VolunteerCount }
+import ./replay
 import ./shadow { Shadow, Version }
+import ./sheet { BadLine }
 import ./tally { Tally }
 import ./town { HouseholdCount }
 import ./transcript { Legend }
 
-// Plays invented evenings of campaign calls through the old queue and the new selection, and prints
-// each choice that differs or breaks a rule.
+// Plays invented evenings of campaign calls, or replays real ones, through the old queue and the
+// new selection, and prints each choice that differs or breaks a rule.
 data Options {
-  seed: Int = 1,                     // which town and evenings to invent
-  evenings: EveningCount = 3,        // how many evenings to play
-  households: HouseholdCount = 120,  // how many households the town has
-  volunteers: VolunteerCount = 4,    // how many volunteers call at once
-  lead: Version = :old,              // whose choice is rung
+  seed: Int?,  // which town and evenings to invent (1 by default)
+  evenings: EveningCount?,  // how many evenings to play (3 by default)
+  households: HouseholdCount?,  // how many households the town has (120 by default)
+  volunteers: VolunteerCount?,  // how many volunteers call at once (4 by default)
+  lead: Version?,  // whose choice is rung (old by default)
+  contacts: cli.File?,  // your own contact file, as CSV, for --log
+  log: cli.File?,  // the call log to replay, as CSV, with --contacts and no other option
 }
+  where (contacts is none) == (log is none), "--contacts and --log need each other",
+    log is none
+      or (seed is none
+        and evenings is none
+        and households is none
+        and volunteers is none
+        and lead is none), "--contacts and --log go with no other option"
 
 Options is cli.Cli { lead as "--lead" }
 
-fn run(options: Options) -> Tally {
+type Job = invent(Plan) | replay(ContactFile, List<Step>)
+
+data BadFile { name: Text, lines: List<BadLine> }
+
+// Both files are read and checked in full, so a replay prints nothing unless they're good.
+fn job_of(options: Options) -> Job {
+  (some(contacts), some(log)) = (options.contacts, options.log) else return :invent(Plan {
+    seed: options.seed else 1,
+    evenings: options.evenings else 3,
+    households: options.households else 120,
+    volunteers: options.volunteers else 4,
+    lead: options.lead else :old,
+  })
+
+  file = contact_file.read(io.read(contacts.path())) catch contact_file.BadContacts { lines } {
+    fail BadFile { name: contacts.text(), lines }
+  }
+
+  steps = call_log.read(io.read(log.path()), file.ids) catch BadLine(bad) {
+    fail BadFile { name: log.text(), lines: [bad] }
+  }
+
+  :replay(file, steps)
+}
+
+fn run(job: Job) -> Tally {
   claim if succeeds {
     result.is_new_faultless() == every Shadow.ask returned turn { turn.new_pick.faults.is_empty() }
   }
@@ -37,18 +76,26 @@ fn run(options: Options) -> Tally {
     after Shadow.ask returned asked { transcript.describe(turn: asked) called }
   }
 
-  Options { seed, evenings: count, households, volunteers, lead } = options
-  var totals = Tally()
-  io.with_stdout(print => {
-    evenings.play(
-      Plan { seed, evenings: count, households, volunteers, lead },
-      (contacts, turn) => {
+  var totals = Tally(has_log: job is :replay(_, _))
+  io.with_stdout(print => match job {
+    :invent(plan) => {
+      evenings.play(plan, (contacts, turn) => {
         totals.add(turn)
         print(transcript.describe(Legend { contacts }, turn))
-      },
-    )
+      })
 
-    print(totals.summary())
+      print(totals.summary())
+    }
+    :replay(file, steps) => {
+      legend = Legend { contacts: file.contacts, ids: file.ids[..] }
+      findings = replay.play(file.contacts, steps, turn => {
+        totals.add(turn)
+        print(transcript.describe(legend, turn))
+      })
+
+      print(totals.summary())
+      print(transcript.describe_findings(legend, findings))
+    }
   })
 
   totals
@@ -63,7 +110,18 @@ fn main() -> u8 {
   }
 
   options = cli.read<Options>("who-next") catch e { return cli.report(e) }
-  totals = run(options) catch e {
+  job = job_of(options) catch e {
+    match e {
+      io.Error(error) => Log.line("who-next: {system.unquoted_line(error.unquoted())}")
+      BadFile(file) => for bad in file.lines {
+        Log.line("who-next: {system.unquoted_line("{file.name}: line {bad.line}: {bad.reason}")}")
+      }
+    }
+
+    return 2
+  }
+
+  totals = run(job) catch e {
     message = match e {
       io.Error(error) => "the output is incomplete: {error}"
       glue.LibraryError(error) => "the old queue failed: {error.message}"

@@ -1,12 +1,13 @@
 // These run the real main, with the real Python.
 import glue { LibraryError }
-import system { FakeEnv, FakeLog, FakeStdout }
+import system { FakeDisk, FakeEnv, FakeLog, FakeStdout }
 import ./helpers { ann, at, contacts_of, rosa, street }
 import ./old_queue { Legacy }
 import ./referee { Fault }
 import ./shadow { Pick, Turn }
 
 with Env = FakeEnv.new(), Log = FakeLog.new(), Stdout, Console = FakeStdout.new()
+with Fs, Disk, FileInfo, FileControl = FakeDisk.new()
 
 test "every differing choice is printed, and then the summary" {
   lead = each(Version.all)
@@ -353,4 +354,65 @@ test "a request to the office is shown at the minute that it came" {
       rings a household that's cooling off               3    0
 
     """
+}
+
+const one_contact = "{contact_file.header}\nV1,Rosa,Diaz,202-555-0100,English\n"
+
+fn replay_exit_code(contacts: Str, log: Str, other_options: Str = "") -> u8 {
+  Fs.files["contacts.csv"] = copy contacts.bytes
+  Fs.files["log.csv"] = copy log.bytes
+  Env.arguments =
+    "--contacts contacts.csv --log log.csv {other_options}".words().map(word => Text(word))
+  main()
+}
+
+test "a log with no lines still has its column and both lists" {
+  expect replay_exit_code(each(one_contact, contact_file.header), call_log.header) == 0
+  expect Stdout.out.utf8_lossy() == """
+    The two versions differed on 0 of 0 requests for a number.
+    How often each version                             log  old  new
+      rings a household that asked not to be called      0    0    0
+      rings a household that's with another volunteer    0    0    0
+      passes over a callback that's due                  0    0    0
+      rings someone in a language they don't speak       0    0    0
+      rings a household that's waiting for a callback    0    0    0
+      rings a household that's cooling off               0    0    0
+
+    Calls made after a request not to be called:
+      none
+
+    Callbacks still owed:
+      none
+
+    """
+}
+
+test "the two files need each other" {
+  Env.arguments = [each("--contacts", "--log"), "file.csv"]
+  expect main() == 2 and Stdout.out == ""
+  expect Log.lines[0].contains("--contacts and --log need each other")
+}
+
+test "they go with no other option, even at its default" {
+  option = each("--seed 1", "--evenings 3", "--households 120", "--volunteers 4", "--lead old")
+  expect replay_exit_code(one_contact, call_log.header, option) == 2 and Stdout.out == ""
+  expect Log.lines[0].contains("--contacts and --log go with no other option")
+}
+
+test "a file that can't be read is named" {
+  name = each("contacts.csv", "log.csv")
+  Fs.denied = [name]
+  expect replay_exit_code(one_contact, call_log.header) == 2 and Stdout.out == ""
+  expect Log.lines == ["who-next: {name}: access is denied"]
+}
+
+test "a wrong header is line 1, and the log isn't checked until the contacts are good" {
+  expect replay_exit_code(call_log.header, contact_file.header) == 2 and Stdout.out == ""
+  expect Log.lines == ["who-next: contacts.csv: line 1: the header has to be {contact_file.header}"]
+}
+
+test "an exception in Python ends a replay before its lists" {
+  Legacy.stop_calling.answer_next(LibraryError { message: "KeyError" })
+  expect replay_exit_code(one_contact, "{call_log.header}\n2027-01-05 18:00,write_in,,V1,,,") == 3
+  expect Stdout.out == ""
 }

@@ -1,7 +1,9 @@
 // Puts a request for a number into words: the choices, their faults and the households' histories.
+// It also words the two lists that end a replay.
 import ./campaign { Callback, Contact, ContactId, Outcome }
 import ./history { Entry, Household }
 import ./referee { Fault }
+import ./replay { Findings }
 import ./shadow { Pick, Turn }
 import ./wall_clock
 
@@ -74,6 +76,25 @@ fn describe_outcome(legend: Legend, volunteer: Str, who: Str, outcome: Outcome) 
     :do_not_call => "{who} asks {volunteer} not to call again"
     :unfinished => "{volunteer}'s call to {who} is closed with no report"
   }
+}
+
+pub fn describe_findings(legend: Legend, findings: Findings) -> Text {
+  calls =
+    findings.unwanted_calls.map(call => "{legend.clock(call.at)}  {describe_entry(legend, call)}")
+  owed = findings.owed.map(promise => {
+    phone = legend.contacts[promise.contact].phone
+    "{legend.name(promise.contact)}, {phone}, {legend.terms(promise.callback)}"
+  })
+
+  describe_list("Calls made after a request not to be called", calls)
+    + describe_list("Callbacks still owed", owed)
+}
+
+fn describe_list(heading: Str, items: [Text]) -> Text {
+  var text = "\n{heading}:\n"
+  for item in items { text += "  {item}\n" }
+  if items.is_empty() { text += "  none\n" }
+  text
 }
 
 fn Legend.terms(self, callback: Callback) -> Text {
