@@ -71,31 +71,63 @@ fn run(job: Job) -> Tally {
     result.is_new_faultless() == every Shadow.ask returned turn { turn.new_pick.faults.is_empty() }
   }
 
+  claim if succeeds {
+    after Shadow.ask returned asked { transcript.describe(turn: asked) called }
+  }
+
+  match job {
+    :invent(plan) => run_evenings(plan)
+    :replay(file, steps) => run_replay(file, steps)
+  }
+}
+
+fn run_evenings(plan: Plan) -> Tally {
+  // These are the halves of one equation, which is too slow to prove whole here.
+  claim if succeeds and result.is_new_faultless() {
+    every Shadow.ask returned turn { turn.new_pick.faults.is_empty() }
+  }
+
+  claim if succeeds and not result.is_new_faultless() {
+    any Shadow.ask returned turn { not turn.new_pick.faults.is_empty() }
+  }
+
   // Every request is described, even one where both versions are wrong, which no test can cause.
   claim if succeeds {
     after Shadow.ask returned asked { transcript.describe(turn: asked) called }
   }
 
-  var totals = Tally(has_log: job is :replay(_, _))
-  io.with_stdout(print => match job {
-    :invent(plan) => {
-      evenings.play(plan, (contacts, turn) => {
-        totals.add(turn)
-        print(transcript.describe(Legend { contacts }, turn))
-      })
+  var totals = Tally()
+  io.with_stdout(print => {
+    evenings.play(plan, (contacts, turn) => {
+      totals.add(turn)
+      print(transcript.describe(Legend { contacts }, turn))
+    })
 
-      print(totals.summary())
-    }
-    :replay(file, steps) => {
-      legend = Legend { contacts: file.contacts, ids: file.ids[..] }
-      findings = replay.play(file.contacts, steps, turn => {
-        totals.add(turn)
-        print(transcript.describe(legend, turn))
-      })
+    print(totals.summary())
+  })
 
-      print(totals.summary())
-      print(transcript.describe_findings(legend, findings))
-    }
+  totals
+}
+
+fn run_replay(file: ContactFile, steps: [Step]) -> Tally {
+  claim if succeeds {
+    result.is_new_faultless() == every Shadow.ask returned turn { turn.new_pick.faults.is_empty() }
+  }
+
+  claim if succeeds {
+    after Shadow.ask returned asked { transcript.describe(turn: asked) called }
+  }
+
+  legend = Legend { contacts: file.contacts, ids: file.ids[..] }
+  var totals = Tally(has_log: true)
+  io.with_stdout(print => {
+    findings = replay.play(file.contacts, steps, turn => {
+      totals.add(turn)
+      print(transcript.describe(legend, turn))
+    })
+
+    print(totals.summary())
+    print(transcript.describe_findings(legend, findings))
   })
 
   totals
