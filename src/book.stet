@@ -167,6 +167,9 @@ pub fn Book.call_of(self, volunteer: Str) -> Int? {
 
 // Says whether anyone in the household has asked not to be called.
 pub fn Book.must_not_call(self, contact: ContactId) -> Bool {
+  require contact < @records.size
+  claim result == @is_stopped(contact)
+
   housemates = @members.get(@records[contact].household) else panic("every household is listed")
   housemates.any(id => @stopped.has(@records[id].number))
 }

@@ -1,7 +1,7 @@
 // Replays a real call log through a Shadow, and finds whom we've wronged and whom we owe a call.
-import ./book { Book, Promise }
+import ./book { Book, Call, Promise }
 import ./call_log { Step }
-import ./campaign { Contact }
+import ./campaign { Contact, ContactId }
 import ./history { Entry }
 import ./old_queue { OldQueue }
 import ./shadow { Shadow, Turn }
@@ -11,10 +11,86 @@ pub data Findings {
   owed: List<Promise>,
 }
 
+spec fn is_listed(calls: [Entry], step: Step) -> Bool {
+  step.action is :asks(volunteer, some(contact))
+    and calls.has(Entry { at: step.at, contact, event: :given_to(volunteer.name) })
+}
+
+spec fn is_unwanted(book: Book, step: Step) -> Bool {
+  step.action is :asks(_, some(contact))
+    and contact < book.records.size
+    and book.is_stopped(contact)
+}
+
+spec fn has_the_same_numbers(before: Book, after: Book) -> Bool {
+  after.records.size == before.records.size
+    and every id, was in before.records { after.records[id].number == was.number }
+}
+
+spec fn share_a_number(book: Book, a: ContactId, b: ContactId) -> Bool {
+  max(a, b) < book.records.size and book.records[a].number == book.records[b].number
+}
+
+spec fn lists_calls_after_writing(calls: [Entry], book: Book, steps: [Step]) -> Bool {
+  every later, step in steps {
+    every earlier in 0..later {
+      if steps[earlier].action is :write_in(me)
+          and step.action is :asks(_, some(rung))
+          and share_a_number(book, me, rung) {
+        is_listed(calls, step)
+      }
+    }
+  }
+}
+
 // Passes each request for a number to `on_turn`.
 pub fn play<E>(contacts: [Contact], steps: [Step], on_turn: fn(Turn) fails E) -> Findings {
+  // Every line is followed, in order.
+  claim before follow(_, step) {
+    follow.calls.size < steps.size and step == steps[follow.calls.size]
+  }
+
+  claim if succeeds { follow.calls.size == steps.size }
+
+  // A call is listed if its household had asked by then not to be called, and no other call is.
+  claim if succeeds {
+    every follow(seen, step) returned _ {
+      if is_unwanted(seen.book, step) { is_listed(result.unwanted_calls, step) }
+    }
+  }
+
+  claim if succeeds {
+    every call in result.unwanted_calls {
+      any follow(seen, step) returned _ { is_unwanted(seen.book, step) and is_listed([call], step) }
+    }
+  }
+
+  // The same harm in terms of the log and the numbers alone, whatever a household is taken to be:
+  // once I've written in, each later call to my number is listed, however it's spelled.
+  claim if succeeds {
+    any Shadow.new returned start {
+      lists_calls_after_writing(result.unwanted_calls, start.book, steps)
+    }
+  }
+
+  // The callbacks are found once the whole log has been followed.
+  claim before still_owed(_) { follow.calls.size == steps.size }
+  claim if succeeds { still_owed returned result.owed }
+
   var both = Shadow(OldQueue.open(contacts), none), unwanted_calls = List<Entry>()
-  for step in steps {
+  spec first = both.book
+  for done, step in steps {
+    invariant every follow(seen, earlier) returned _ {
+      if is_unwanted(seen.book, earlier) { is_listed(unwanted_calls, earlier) }
+    }
+
+    invariant has_the_same_numbers(first, both.book)
+    invariant every i in 0..done {
+      if steps[i].action is :write_in(me) { me < first.records.size and both.book.is_stopped(me) }
+    }
+
+    invariant lists_calls_after_writing(unwanted_calls, first, steps[..done])
+
     if step.action is :asks(volunteer, some(contact)) and both.book.must_not_call(contact) {
       unwanted_calls.push(Entry { at: step.at, contact, event: :given_to(volunteer.name) })
     }
@@ -27,6 +103,53 @@ pub fn play<E>(contacts: [Contact], steps: [Step], on_turn: fn(Turn) fails E) ->
 
 // Returns none unless the step is a request for a number.
 fn follow(edit both: Shadow, step: Step) -> Turn? {
+  proved require both.lead is none
+
+  // Each line does what it says, and the logged call is the one that's rung.
+  claim if succeeds {
+    match step.action {
+      :asks(volunteer, given) => {
+        result is some(turn)
+          and turn.rung == given
+          and (given is not some(contact)
+            or both.book.calls.has(Call { volunteer: volunteer.name, contact }))
+      }
+      :reports(volunteer, outcome) =>
+        book.is_reported((old both).book, both.book, volunteer, outcome, step.at)
+      :write_in(contact) => contact < both.book.records.size and both.book.is_stopped(contact)
+      :merge(kept, dropped) => book.is_merged((old both).book, both.book, kept, dropped)
+      :close => both.book.calls.is_empty()
+    }
+  }
+
+  // No line changes my number, or takes back my household's request not to be called.
+  claim has_the_same_numbers((old both).book, both.book)
+  claim every id in 0..(old both).book.records.size {
+    if (old both).book.is_stopped(id) { both.book.is_stopped(id) }
+  }
+
+  // Handing out a call stops nobody, so it can be judged by the book before it or after it.
+  claim if succeeds and step.action is :asks(_, _) {
+    every id in 0..both.book.records.size {
+      both.book.is_stopped(id) == (old both).book.is_stopped(id)
+    }
+  }
+
+  // I'm owed my callback until a volunteer reports on a call to me, whatever else happens.
+  claim if succeeds {
+    every promise in (old both).book.promises {
+      match step.action {
+        :reports(volunteer, _) => {
+          both.book.promises.has(promise)
+            or (old both).book.calls.has(Call { volunteer, contact: promise.contact })
+        }
+        :merge(kept, dropped) if dropped == promise.contact =>
+          both.book.promises.has(Promise { ..promise, contact: kept })
+        else => both.book.promises.has(promise)
+      }
+    }
+  }
+
   match step.action {
     :asks(volunteer, given) => return both.ask(volunteer, step.at, given)
     :reports(volunteer, outcome) => both.report(volunteer, outcome, step.at)
@@ -42,6 +165,12 @@ fn follow(edit both: Shadow, step: Step) -> Turn? {
 
 // The book's promises are in the order that they were made, which the sort keeps in a tie.
 fn still_owed(book: Book) -> List<Promise> {
+  claim every promise in book.promises {
+    result.has(promise) == not book.is_stopped(promise.contact)
+  }
+
+  claim every promise in result { book.promises.has(promise) }
+
   book.promises
     .filter(promise => not book.must_not_call(promise.contact))
     .sorted_by(promise => promise.callback.due)
