@@ -170,6 +170,7 @@ fn still_owed(book: Book) -> List<Promise> {
   }
 
   claim every promise in result { book.promises.has(promise) }
+  claim every i in 1..result.size { result[i - 1].callback.due <= result[i].callback.due }
 
   book.promises
     .filter(promise => not book.must_not_call(promise.contact))
