@@ -2,11 +2,13 @@
 
 Shadows a campaign's older Python calling queue with a new way to choose who is called. It plays
 invented evenings through both, checks whether either would ring someone it shouldn't, and prints
-each differing or wrong choice with the history of that household.
+each differing or wrong choice with the history of that household. It can also replay your own
+contact file and call log.
 
     stet release -o out/who-next    # builds it, which needs Python 3.11 or later and cc
     out/who-next
     out/who-next --lead new --seed 7 --evenings 2 --households 40 --volunteers 3
+    out/who-next --contacts contacts.csv --log log.csv
 
 Keep out/who-next.foreign beside the program. The first run's output includes this:
 
@@ -24,9 +26,52 @@ the old queue's unless you say `--lead new`. A summary at the end counts each ve
 The version that isn't leading can make the same one again and again, and each is counted.
 
 It exits with 1 if the new selection breaks one of rules 1 to 4 in NOTES.md, with 2 for a wrong option
-or if who-next.foreign is missing, and with 3 if the old queue raises an exception or the output
-fails. If Python is killed or runs out of memory, it may exit with 101 instead. The old queue's faults
-are expected, and don't change the exit code.
+or a bad file, or if who-next.foreign is missing, and with 3 if the old queue raises an exception or
+the output fails. If Python is killed or runs out of memory, it may exit with 101 instead. The old
+queue's faults and a log's wrong calls are expected, and don't change the exit code.
+
+## Replaying your own calls
+`--contacts` and `--log` need each other, and go with no other option. Both files are CSV in UTF-8,
+and may have quoted cells, CRLF and a byte order mark.
+
+    id,first_name,last_name,phone,language
+    V9,Rosa,Diaz,202-555-0100,English
+
+An id is any unique text, and the rows give the file's order. Only first and last names may be empty.
+A phone has ten digits, which may follow a 1, and otherwise only spaces and `+-.()`. A language is any
+name, matched exactly.
+
+    time,event,volunteer,record,language,due,into
+    2027-01-05 18:00,asks,Ann,V9,English,,
+    2027-01-05 18:03,call_back,Ann,V9,Spanish,2027-01-06 18:30,
+
+Times have no time zone, and never go back. Each event fills in its time and just these cells:
+
+| Event | Cells |
+|-|-|
+| `asks` | volunteer, language (all that they speak, joined by `+`) and record (whom they were given, or empty if they were sent away). It first closes their unreported call. |
+| `talked`, `no_answer`, `do_not_call` | volunteer and record, which must be that volunteer's open call |
+| `call_back` | the same, with language and due |
+| `write_in` | record, who asks the office not to call |
+| `merge` | record, which is merged away, and into, which is kept |
+| `close` | none. It closes the evening's unreported calls. |
+
+Both versions choose at each `asks`, but the logged call is the one that's rung, and it's judged by the
+same rules. A request is printed, with a `log:` choice, if the versions differ or any of the three
+breaks a rule. The summary gains a `log` column, and two lists follow it:
+
+    Calls made after a request not to be called:
+      none
+
+    Callbacks still owed:
+      Rosa Diaz #V9, 202-555-0100, in Spanish, due 2027-01-06 18:30
+
+The first is in the log's order. The second has each promise that's unsettled when the log ends, even
+if it isn't due yet or its call is still open. The earliest due comes first, and in a tie the earlier
+promise. It leaves out households that have asked not to be called.
+
+If a file is bad, nothing is printed on standard output. Standard error has the file, the line and
+what's wrong, for every bad contact or else for the log's first bad line.
 
 ## The two versions
 The old queue is legacy/callqueue.py. It keeps the contact records, which the new selection
@@ -46,7 +91,7 @@ The old queue is legacy/callqueue.py. It keeps the contact records, which the ne
 Nothing is proved about the Python, or about the referee (src/referee.stet), which judges both
 versions from the history alone. The proofs cover calls that return, and don't rule out a panic.
 
-**The new selection's choice,** on each request that an evening makes, whichever version leads:
+**The new selection's choice,** on each request that an evening or a log makes, whoever leads:
 - It's never anyone in a household that has asked not to be called, or that's with another
   volunteer. While it leads, no household is ever with two volunteers, through any calls, reports and
   merges.
@@ -66,11 +111,11 @@ versions from the history alone. The proofs cover calls that return, and don't r
   for the periods above, and settles or adds only that person's callbacks, as NOTES.md says.
 - A merge loses no callback, attempt, talk or cooling off, and the kept record's requested language
   stands. It ends no call, and a call to the dropped record becomes one to the kept record, so its
-  report counts there in full. It's only refused if it's of two households that are both on a call,
-  or if it doesn't name two records that are on file.
+  report counts there in full. It's only refused if it doesn't name two records that are on file,
+  or, on an invented evening, if it's of two households that are both on a call.
 - Closing an evening ends every call, and loses no callback.
 
-**A run that finishes:**
+**A run of invented evenings that finishes:**
 - Every report that a volunteer has to make is passed on before the evening closes, and there are as
   many closings as evenings.
 - Each request not to be called that comes to the office, and each merge that needn't wait, takes
@@ -81,15 +126,31 @@ versions from the history alone. The proofs cover calls that return, and don't r
   that are both with other volunteers.
 - Once a merge has come, made or not, the new selection chooses neither of its numbers while another
   volunteer has either, or after anyone on either has asked not to be called.
+
+**A replay that finishes,** given the lines that were read and the old queue's records:
+- Every line is followed, in order. The logged call is the one that's rung, and each report, request
+  and merge is remembered as above.
+- A logged call is among the calls made after a request not to be called if, and only if, someone in
+  its household had asked by then. Its household is the one at the time of the call.
+- A promised callback is kept until a volunteer's report on a call to that person settles it, and
+  follows them through merges. Those that are left at the end are the callbacks still owed, earliest
+  due first, except for households that have asked not to be called.
+- Reading the files and printing the lists are only tested. So are the order of the first list, ties
+  in the second, and that two entries which are exactly alike are both listed.
+
+**Any run that finishes:**
 - The exit code is 1 if the referee found a fault in any of the new selection's choices, and
   otherwise 0.
-- Every request is put into words, which are only empty if the two choices are the same and neither
-  has a fault. What the words say, and that they're printed, is only tested.
+- Every request is put into words, which are only empty if the two versions' choices are the same
+  and neither they nor a logged call has a fault. What the words say, and that they're printed, is
+  only tested.
 
 ## What's only tested
 - The referee. It judges rules 1 to 4 of NOTES.md, and not rule 5, the order of calls or the limits
   on repeat calls. Its verdicts, and each new choice, are compared with a plain model
   (src/model.tests) on generated steps and on whole evenings. The model does cover those three.
+- Reading and checking the two files, including which record a merged-away id stands for. Generated
+  logs are written as CSV and replayed, and both lists are compared with the model's.
 - That each household is shown with its whole history, the summary's counts, and all that's printed.
 - That every ten-digit number is accepted, and that no two volunteers have the same name.
 - The old queue, reading the contact records from it, and passing each event to it and the referee.
@@ -98,9 +159,12 @@ versions from the history alone. The proofs cover calls that return, and don't r
 ## What's checked as it runs
 The run ends with 3 unless the old queue's records are numbered in order and have ten-digit phone
 numbers, it only chooses records that are on file, and both versions have the same records at the
-end of each evening.
+end of each evening, or at each `close` in a log.
 
 ## Size
 Each request looks through the whole file, and nearly all of the time is Python's. Two evenings of
-5,000 households and 20 volunteers take about 5 seconds, and of 20,000 and 50 about 50. One evening of
-a million households and one volunteer takes 35 seconds, and of five million 4 minutes and 6 GB.
+5,000 households and 20 volunteers take about 3 seconds, and of 20,000 and 50 about 20. One evening of
+a million households and one volunteer takes 25 seconds, and of five million 3 minutes and 7.5 GB.
+
+Replaying a week's 10,500 requests against 20,000 contacts takes about 70 seconds. Thirty requests
+against a million contacts take 17 seconds and 1 GB.
