@@ -73,8 +73,12 @@ pub fn play<E>(contacts: [Contact], steps: [Step], on_turn: fn(Turn) fails E) ->
     }
   }
 
-  // The callbacks are found once the whole log has been followed.
-  claim before still_owed(_) { follow.calls.size == steps.size }
+  // The callbacks are found in the book that the log's last line leaves.
+  claim before still_owed(final) {
+    follow.calls.size == steps.size
+      and (steps.is_empty() or (last follow(seen, _) returned _ and identical(seen.book, final)))
+  }
+
   claim if succeeds { still_owed returned result.owed }
 
   var both = Shadow(OldQueue.open(contacts), none), unwanted_calls = List<Entry>()
