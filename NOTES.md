@@ -1,11 +1,11 @@
 # Notes
 
 ## Open questions
-- Should a later merge put an earlier call on the list of calls made after a request? Say that I ask not to be called, my second number is rung, and only then are my records merged. For now that call isn't listed, since each call is judged by the households as they were when it was made, and so the list agrees with the summary.
-- If a logged merge leaves me on two calls, should the second report settle a callback that the first has just promised? For now it does, like any other report: a talk settles it, and a second promise replaces it.
+- Should each line of "Who gets called next" allow for the lines above it? The ticket could mean that each volunteer asks alone, but then two who share a language would dial the same household, against rule 2. So for now they ask one after another, in the order given. It follows that a later volunteer's unreported call still holds its household while an earlier one asks.
+- If both of my merged records had asked for a language, which did I "last ask for"? For now the list gives the kept record's, even if the other's came later, since that's the one that the volunteer was chosen for.
 
 ## Rules that must always hold
-Rules 1 to 8 are for the new selection, and 9 and 10 for a replay. The old queue breaks the first four, and the command is there to show where.
+Rules 1 to 8 are for the new selection, and 9 to 12 for a replay. Rules 1 to 5 also hold for the list of who gets called next. The old queue breaks the first four, and the command is there to show where.
 1. If anyone on my number asks not to be called, none of us is called again, even after records are merged.
 2. My household is never with two volunteers at once.
 3. When my callback is due, a volunteer who speaks its language gets it before any fresh call.
@@ -16,6 +16,8 @@ Rules 1 to 8 are for the new selection, and 9 and 10 for a replay. The old queue
 8. What I tell a volunteer is never lost because my record was merged during the call.
 9. Every logged call to my household after one of us asked not to be called is listed, whichever record, number or spelling it used.
 10. Every callback that I'm still owed is listed, unless my household has asked not to be called.
+11. Asking who's next changes nothing else that's printed, so the counts and the callbacks still owed stay the same.
+12. I'm never on the list of who gets called next after anyone in my household has asked not to be called.
 
 ## Other rules
 - Fresh calls go to whoever has been tried least, and then in the file's order. Nobody gets one after they've talked with a volunteer, or after three attempts. A callback has neither limit.
@@ -26,6 +28,8 @@ Rules 1 to 8 are for the new selection, and 9 and 10 for a replay. The old queue
 - The language that someone last asked for replaces the one on file, in the new selection only.
 - On an invented evening, a merge is made in the minute that it comes, unless it's of two households that are both on a call. Then it's made once either is free: before anyone else is chosen, at the start of the next minute or as the evening closes, whichever is first. Both versions hear of it at the same moment, whichever leads.
 - A logged merge is made at once, even if both households are on a call. Both calls go on, and both count. In later lines a merged-away id stands for the record that's kept, so merging the same two again is a merge of a record with itself.
+- If a logged merge leaves someone on two calls, the second report counts like any other. So it can settle or replace a callback that the first has just promised.
+- A call is judged by the households as they were when it was made, so a later merge never puts it among the calls made after a request.
 - A merge joins the households on both numbers, and a request not to be called from either covers both for good.
 - In a merge, the record that's kept gains the other's attempts and callbacks, and is rung on its own number. If both had asked for a language, its own stands for fresh calls.
 - A call that's under way goes on through a merge, and holds the whole joined household until it ends. If its record is merged away, its report or its closing with no report counts in full for the record that's kept, and names that one in the history. So no answer settles a due callback that either record was promised. The earlier "is given" line stays as it was, and is what a WRONG line cites for the call.
@@ -38,3 +42,5 @@ Rules 1 to 8 are for the new selection, and 9 and 10 for a replay. The old queue
 - Cells aren't trimmed, and are matched and printed exactly as they are. Only an `asks` line splits its language at `+`, and none of the parts may be empty.
 - A time is in the years 0001 to 9999. A callback may already be due when it's promised.
 - A record that has two promises after a merge is listed once for each.
+- A `--next` name is matched exactly with the log's volunteers, and needn't be one of them. An unreported call of someone who isn't named still holds its household, however much later `--at` is.
+- If the log has no lines, `--at` may be any real time. If it's given twice, the last one counts, as with the other options.
