@@ -41,6 +41,8 @@ pub fn Model.on_file(self) -> List<ContactId> {
 
 pub fn Model.housemates(self, contact: ContactId) -> List<ContactId> { @people[contact].housemates }
 
+pub fn Model.language_of(self, contact: ContactId) -> Language { @people[contact].language }
+
 pub fn Model.call_of(self, volunteer: Str) -> ContactId? { try @calls.get(volunteer) }
 
 pub fn Model.hear(edit self, contact: ContactId, event: Event, now: Moment) {

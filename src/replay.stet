@@ -9,6 +9,7 @@ import ./shadow { Shadow, Turn }
 pub data Findings {
   unwanted_calls: List<Entry>,  // Those made after a request not to be called, in the log's order.
   owed: List<Promise>,
+  book: Book,  // As the log's last line leaves it.
 }
 
 spec fn is_listed(calls: [Entry], step: Step) -> Bool {
@@ -102,7 +103,7 @@ pub fn play<E>(contacts: [Contact], steps: [Step], on_turn: fn(Turn) fails E) ->
     if follow(edit both, step) is some(turn) { on_turn(turn) }
   }
 
-  Findings { unwanted_calls, owed: still_owed(both.book) }
+  Findings { unwanted_calls, owed: still_owed(both.book), book: both.book }
 }
 
 // Returns none unless the step is a request for a number.

@@ -1,7 +1,8 @@
 import ./campaign { Callback, ContactId, Outcome, Volunteer }
-import ./helpers { Spoken, ann, at, cruz, dao, kim, luis, omar, rosa, rosa_again, street, tom }
+import ./helpers { Spoken, ann, at, ben, cruz, dao, kim, luis, omar, rosa, rosa_again, street, tom }
 import ./history { Event }
 import ./model { Model }
+import ./next_calls { Line, NextCall }
 import ./wall_clock
 
 // The street's ids, in its order.
@@ -171,4 +172,39 @@ test "whatever a log says, both lists are the model's, and the referee agrees" (
   expect findings.unwanted_calls.map(call => (call.at, some(call.contact))) == judged_wrong
   expect findings.owed.map(promise => (promise.contact, promise.callback))
     == scribe.model.still_owed()
+}
+
+// The model's answer if this volunteer asked now, after those who already have.
+fn Scribe.next_call(edit self, volunteer: Volunteer) -> NextCall? {
+  @give_up_call(volunteer.name)
+  contact = try @model.next_for(volunteer, @now)
+  call = if @model.next_callback(volunteer, @now) is some((_, callback)) {
+    NextCall { contact, language: callback.language, due: callback.due }
+  } else {
+    NextCall { contact, language: @model.language_of(contact), due: none }
+  }
+
+  expect @model.broken_by(contact, volunteer, @now) == []
+  @model.hear(contact, :given_to(volunteer.name), @now)
+  call
+}
+
+// Any of the log's volunteers come back, in any order, and Ben is new.
+test "whatever a log says, the next calls are the model's" (
+  moves: List<Move>,
+  returning: List<Who>,
+  quarters_later: u8,
+) {
+  var scribe = Scribe { model: Model(street()), now: at(0) }
+  for move in moves { scribe.make(move) }
+  book = findings_of(scribe.lines).book
+
+  scribe.make(:wait(quarters_later))
+  seated = Set.of(returning).keys().map(who => volunteers[who]) + [ben]
+  var expected = List<Line>()
+  for volunteer in seated {
+    expected.push(Line { volunteer: volunteer.name, call: scribe.next_call(volunteer) })
+  }
+
+  expect next_calls.list(book, seated, scribe.now) == expected
 }
