@@ -1,6 +1,6 @@
 // Reads the campaign's own call log. All of it is checked here, so that a bad line is found before
 // anything has been printed.
-import ./campaign { Callback, ContactId, Outcome, Volunteer }
+import ./campaign { Callback, ContactId, Language, Outcome, Volunteer }
 import ./sheet { BadLine, BadRow }
 import ./wall_clock
 
@@ -92,11 +92,15 @@ fn read_time(what: Str, cell: Str) -> Moment {
   }
 }
 
-fn Reader.ask(edit self, name: Str, record: Str, spoken: Str) -> Action {
+// Returns none if one of them is empty.
+pub fn parse_languages(spoken: Str) -> List<Language>? {
   languages = spoken.split('+').map(language => Text(language))
-  if languages.has("") {
-    fail BadRow { reason: "one of the languages \"{spoken}\" is empty" }
-  }
+  if languages.has("") { none } else { languages }
+}
+
+fn Reader.ask(edit self, name: Str, record: Str, spoken: Str) -> Action {
+  languages = parse_languages(spoken)
+    else fail BadRow { reason: "one of the languages \"{spoken}\" is empty" }
 
   given: ContactId? = if record.is_empty() { none } else { @find(record) }
   _ = @open_calls.swap_remove(name)
