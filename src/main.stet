@@ -1,5 +1,5 @@
 // who-next [OPTIONS]
-// who-next --contacts FILE --log FILE
+// who-next --contacts FILE --log FILE [--next NAME:LANGUAGES ... --at TIME]
 //
 // Exits with 1 if the new selection breaks a rule, with 2 for a wrong option or a bad file, and
 // with 3 if the old queue or the output fails. Losing Python's process is a panic, which exits
@@ -13,7 +13,9 @@ import ./call_log { Step }
 import ./campaign
 import ./contact_file { ContactFile }
 import ./evenings { EveningCount, Plan, VolunteerCount }
+import ./next_calls
 import ./replay
+import ./roster { BadOption, Roster }
 import ./shadow { Shadow, Version }
 import ./sheet { BadLine }
 import ./tally { Tally }
@@ -29,23 +31,30 @@ data Options {
   volunteers: VolunteerCount?,  // how many volunteers call at once (4 by default)
   lead: Version?,  // whose choice is rung (old by default)
   contacts: cli.File?,  // your own contact file, as CSV, for --log
-  log: cli.File?,  // the call log to replay, as CSV, with --contacts and no other option
+  log: cli.File?,  // the call log to replay, as CSV, with --contacts
+  next: List<Text>,  // a volunteer to choose a call for after the log, such as Cruz:English+Spanish
+  at: Text?,  // when the --next volunteers ask, such as "2027-01-06 18:30"
 }
-  where (contacts is none) == (log is none), "--contacts and --log need each other",
+  where next.is_empty() == (at is none), "--next and --at need each other",
+    at is none or (contacts is not none and log is not none),
+    "--next and --at go only with --contacts and --log",
+    (contacts is none) == (log is none), "--contacts and --log need each other",
     log is none
       or (seed is none
         and evenings is none
         and households is none
         and volunteers is none
-        and lead is none), "--contacts and --log go with no other option"
+        and lead is none), "--contacts and --log go with no other option but --next and --at"
 
-Options is cli.Cli { lead as "--lead" }
+Options is cli.Cli {
+  lead as "--lead", next as "--next NAME:LANGUAGES", at as "--at TIME"
+}
 
-type Job = invent(Plan) | replay(ContactFile, List<Step>)
+type Job = invent(Plan) | replay(ContactFile, List<Step>, Roster?)
 
 data BadFile { name: Text, lines: List<BadLine> }
 
-// Both files are read and checked in full, so a replay prints nothing unless they're good.
+// Both files and the roster are checked in full, so a replay prints nothing unless they're good.
 fn job_of(options: Options) -> Job {
   (some(contacts), some(log)) = (options.contacts, options.log) else return :invent(Plan {
     seed: options.seed else 1,
@@ -55,6 +64,7 @@ fn job_of(options: Options) -> Job {
     lead: options.lead else :old,
   })
 
+  tonight: Roster? = if options.at is some(at) { roster.read(options.next, at) } else { none }
   file = contact_file.read(io.read(contacts.path())) catch contact_file.BadContacts { lines } {
     fail BadFile { name: contacts.text(), lines }
   }
@@ -63,7 +73,8 @@ fn job_of(options: Options) -> Job {
     fail BadFile { name: log.text(), lines: [bad] }
   }
 
-  :replay(file, steps)
+  if tonight is some(given) { given.check_is_after(steps) }
+  :replay(file, steps, tonight)
 }
 
 fn run(job: Job) -> Tally {
@@ -77,7 +88,7 @@ fn run(job: Job) -> Tally {
 
   match job {
     :invent(plan) => run_evenings(plan)
-    :replay(file, steps) => run_replay(file, steps)
+    :replay(file, steps, tonight) => run_replay(file, steps, tonight)
   }
 }
 
@@ -109,7 +120,7 @@ fn run_evenings(plan: Plan) -> Tally {
   totals
 }
 
-fn run_replay(file: ContactFile, steps: [Step]) -> Tally {
+fn run_replay(file: ContactFile, steps: [Step], tonight: Roster?) -> Tally {
   claim if succeeds {
     result.is_new_faultless() == every Shadow.ask returned turn { turn.new_pick.faults.is_empty() }
   }
@@ -128,6 +139,10 @@ fn run_replay(file: ContactFile, steps: [Step]) -> Tally {
 
     print(totals.summary())
     print(transcript.describe_findings(legend, findings))
+    if tonight is some(given) {
+      lines = next_calls.list(findings.book, given.volunteers, given.at)
+      print(transcript.describe_next_calls(legend, lines, given.at))
+    }
   })
 
   totals
@@ -145,6 +160,7 @@ fn main() -> u8 {
   job = job_of(options) catch e {
     match e {
       io.Error(error) => Log.line("who-next: {system.unquoted_line(error.unquoted())}")
+      BadOption(bad) => Log.line("who-next: {system.unquoted_line(bad.reason)}")
       BadFile(file) => for bad in file.lines {
         Log.line("who-next: {system.unquoted_line("{file.name}: line {bad.line}: {bad.reason}")}")
       }

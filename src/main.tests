@@ -813,3 +813,99 @@ test "a report of a call that was given up is a bad line, and nothing is printed
   expect replay_exit_code(contacts, log) == 2 and Stdout.out == ""
   expect Log.lines == [`who-next: log.csv: line 5: "Ann" has no open call to "V1"`]
 }
+
+// Each of `volunteers` is the value of one --next.
+fn next_options(volunteers: [Str], time: Str) -> List<Text> {
+  var options = List<Text>()
+  for volunteer in volunteers { options.append(["--next", volunteer]) }
+  options.append(["--at", time])
+  options
+}
+
+fn next_exit_code(contacts: Str, log: Str, volunteers: [Str], time: Str) -> u8 {
+  Fs.files["contacts.csv"] = copy contacts.bytes
+  Fs.files["log.csv"] = copy log.bytes
+  Env.arguments = ["--contacts", "contacts.csv", "--log", "log.csv"]
+  Env.arguments.append(next_options(volunteers, time))
+  main()
+}
+
+test "the next calls are only added to the end, and the old queue hears nothing of them" {
+  contacts = """
+    id,first_name,last_name,phone,language
+    V1,Rosa,Diaz,202-555-0100,English
+    V2,Tom,Lee,202-555-0101,English
+    V3,Joy,Young,(202) 555-0101,English
+    V4,Kim,Park,202-555-0102,English
+    V5,Omar,Ali,202-555-0103,English
+
+    """
+
+  log = """
+    time,event,volunteer,record,language,due,into
+    2027-01-05 18:00,write_in,,V4,,,
+    2027-01-05 18:00,asks,Ann,V4,English,,
+    2027-01-05 18:01,asks,Ann,V1,English,,
+    2027-01-05 18:03,call_back,Ann,V1,Spanish,2027-01-05 18:30,
+    2027-01-05 18:30,asks,Cruz,V1,Spanish,,
+
+    """
+
+  expect replay_exit_code(contacts, log) == 0
+  without = Stdout.out.utf8_lossy()
+  heard = (Legacy.choose.calls.size, Legacy.start_call.calls.size, Legacy.report.calls.size)
+
+  Stdout.out.clear()
+  volunteers: List<Str> = ["Cruz:Spanish", "Ann:English", "Ben:English", "Dao:English+Spanish"]
+  expect next_exit_code(contacts, log, volunteers, "2027-01-06 18:00") == 0
+  expect Stdout.out.utf8_lossy() == without + """
+
+    Who gets called next, at 2027-01-06 18:00:
+      Cruz: Rosa Diaz #V1, 202-555-0100, for a callback in Spanish, due 2027-01-05 18:30
+      Ann: Tom Lee #V2, 202-555-0101, in English
+      Ben: Omar Ali #V5, 202-555-0103, in English
+      Dao: nobody
+
+    """
+  expect (Legacy.choose.calls.size, Legacy.start_call.calls.size, Legacy.report.calls.size)
+    == (heard.0 * 2, heard.1 * 2, heard.2 * 2)
+}
+
+test "--next and --at need each other" {
+  Env.arguments = each(["--next", "Ann:English"], ["--at", "2027-01-06 18:00"])
+  if each(true, false) {
+    Env.arguments.append(["--contacts", "contacts.csv", "--log", "log.csv"])
+  }
+
+  expect main() == 2 and Stdout.out == ""
+  expect Log.lines[0].contains("--next and --at need each other")
+}
+
+test "they need both files" {
+  others = each("", "--contacts contacts.csv", "--log log.csv", "--seed 1")
+  Env.arguments = next_options(["Ann:English"], "2027-01-06 18:00")
+  for word in others.words() { Env.arguments.push(word) }
+  expect main() == 2 and Stdout.out == ""
+  expect Log.lines[0].contains("--next and --at go only with --contacts and --log")
+}
+
+test "they don't let in an invented evening's options" {
+  option = each("--seed 1", "--evenings 3", "--households 120", "--volunteers 4", "--lead old")
+  Env.arguments = next_options(["Ann:English"], "2027-01-06 18:00")
+  for word in "--contacts contacts.csv --log log.csv {option}".words() { Env.arguments.push(word) }
+  expect main() == 2 and Stdout.out == ""
+  expect Log.lines[0].contains("go with no other option but --next and --at")
+}
+
+test "a bad volunteer or time is reported with its option" {
+  (volunteer, time, option) =
+    each(("Ann", "2027-01-06 18:00", "--next"), ("Ann:English", "2027-02-30 18:00", "--at"))
+  expect next_exit_code(one_contact, call_log.header, [volunteer], time) == 2 and Stdout.out == ""
+  expect Log.lines[0].starts_with("who-next: {option} ")
+}
+
+test "the volunteers may ask in the calendar's last minute, even with a call to close" {
+  log = "{call_log.header}\n0001-01-01 00:00,asks,Ann,V1,English,,"
+  expect next_exit_code(one_contact, log, ["Ann:English"], "9999-12-31 23:59") == 0
+  expect Stdout.out.ends_with("Who gets called next, at 9999-12-31 23:59:\n  Ann: nobody\n")
+}

@@ -1,7 +1,8 @@
 // Puts a request for a number into words: the choices, their faults and the households' histories.
-// It also words the two lists that end a replay.
+// It also words the lists that end a replay.
 import ./campaign { Callback, Contact, ContactId, Outcome }
 import ./history { Entry, Household }
+import ./next_calls { Line, NextCall }
 import ./referee { Fault }
 import ./replay { Findings }
 import ./shadow { Pick, Turn }
@@ -88,6 +89,21 @@ pub fn describe_findings(legend: Legend, findings: Findings) -> Text {
 
   describe_list("Calls made after a request not to be called", calls)
     + describe_list("Callbacks still owed", owed)
+}
+
+pub fn describe_next_calls(legend: Legend, lines: [Line], now: Moment) -> Text {
+  items = lines.map(line => {
+    whom = if line.call is some(call) { describe_next_call(legend, call) } else { "nobody" }
+    "{line.volunteer}: {whom}"
+  })
+
+  describe_list("Who gets called next, at {legend.clock(now)}", items)
+}
+
+fn describe_next_call(legend: Legend, call: NextCall) -> Text {
+  who = "{legend.name(call.contact)}, {legend.contacts[call.contact].phone}"
+  due = call.due else return "{who}, in {call.language}"
+  "{who}, for a callback {legend.terms(Callback { due, language: call.language })}"
 }
 
 fn describe_list(heading: Str, items: [Text]) -> Text {
