@@ -909,3 +909,220 @@ test "the volunteers may ask in the calendar's last minute, even with a call to 
   expect next_exit_code(one_contact, log, ["Ann:English"], "9999-12-31 23:59") == 0
   expect Stdout.out.ends_with("Who gets called next, at 9999-12-31 23:59:\n  Ann: nobody\n")
 }
+
+const three_contacts = """
+  id,first_name,last_name,phone,language
+  V9,Rosa,Diaz,202-555-0100,English
+  V2,Tom,Lee,202-555-0101,English
+  V5,Mai,Tran,202-555-0102,Vietnamese
+
+  """
+
+const one_promise = """
+  time,event,volunteer,record,language,due,into
+  2027-01-05 18:00,asks,Ann,V9,English,,
+  2027-01-05 18:03,call_back,Ann,V9,Spanish,2027-01-06 18:30,
+  2027-01-05 20:25,close,,,,,
+
+  """
+
+test "each volunteer gets a callback, a fresh call or nobody" {
+  volunteers: List<Str> = ["Cruz:English+Spanish", "Ann:English", "Dao:Somali"]
+  expect next_exit_code(three_contacts, one_promise, volunteers, "2027-01-06 18:30") == 0
+  expect Stdout.out.utf8_lossy() == """
+    The two versions differed on 0 of 1 requests for a number.
+    How often each version                             log  old  new
+      rings a household that asked not to be called      0    0    0
+      rings a household that's with another volunteer    0    0    0
+      passes over a callback that's due                  0    0    0
+      rings someone in a language they don't speak       0    0    0
+      rings a household that's waiting for a callback    0    0    0
+      rings a household that's cooling off               0    0    0
+
+    Calls made after a request not to be called:
+      none
+
+    Callbacks still owed:
+      Rosa Diaz #V9, 202-555-0100, in Spanish, due 2027-01-06 18:30
+
+    Who gets called next, at 2027-01-06 18:30:
+      Cruz: Rosa Diaz #V9, 202-555-0100, for a callback in Spanish, due 2027-01-06 18:30
+      Ann: Tom Lee #V2, 202-555-0101, in English
+      Dao: nobody
+
+    """
+}
+
+test "a callback isn't handed out a minute early" {
+  volunteers: List<Str> = ["Cruz:Spanish", "Dao 2:Somali+Vietnamese"]
+  expect next_exit_code(three_contacts, one_promise, volunteers, "2027-01-06 18:29") == 0
+  expect Stdout.out.utf8_lossy() == """
+    The two versions differed on 0 of 1 requests for a number.
+    How often each version                             log  old  new
+      rings a household that asked not to be called      0    0    0
+      rings a household that's with another volunteer    0    0    0
+      passes over a callback that's due                  0    0    0
+      rings someone in a language they don't speak       0    0    0
+      rings a household that's waiting for a callback    0    0    0
+      rings a household that's cooling off               0    0    0
+
+    Calls made after a request not to be called:
+      none
+
+    Callbacks still owed:
+      Rosa Diaz #V9, 202-555-0100, in Spanish, due 2027-01-06 18:30
+
+    Who gets called next, at 2027-01-06 18:29:
+      Cruz: nobody
+      Dao 2: Mai Tran #V5, 202-555-0102, in Vietnamese
+
+    """
+}
+
+test "a next call is to the kept record, in the language asked for, and never to a stopped household" {
+  contacts = """
+    id,first_name,last_name,phone,language
+    A,Kim,Park,202-555-0100,English
+    B,Kim,Park,202-555-0101,English
+    C,Omar,Ali,(202) 555-0101,English
+    D,Ines,Reyes,202-555-0102,English
+    E,Ines,Reyes,+1 202 555 0103,English
+
+    """
+
+  log = """
+    time,event,volunteer,record,language,due,into
+    2027-01-05 18:00,write_in,,A,,,
+    2027-01-05 18:00,merge,,A,,,B
+    2027-01-05 18:01,asks,Ann,D,English,,
+    2027-01-05 18:04,call_back,Ann,D,Spanish,2027-01-05 18:30,
+    2027-01-05 18:30,asks,Cruz,D,Spanish,,
+    2027-01-05 18:32,no_answer,Cruz,D,,,
+    2027-01-05 19:00,merge,,D,,,E
+
+    """
+
+  volunteers: List<Str> = ["Ann:English", "Cruz:Spanish"]
+  expect next_exit_code(contacts, log, volunteers, "2027-01-06 18:00") == 0
+  expect Stdout.out.utf8_lossy() == """
+    2027-01-05 18:01  Ann (English) asks for a number
+      log: Ines Reyes #D
+      old: Kim Park #B
+           WRONG: rings a household that asked not to be called (see Kim Park #A, 2027-01-05 18:00)
+      new: Ines Reyes #D
+      household: Ines Reyes #D, 202-555-0102, English on file
+        no history yet
+      household: Kim Park #A, 202-555-0100, English on file
+                 Kim Park #B, 202-555-0101, English on file
+                 Omar Ali #C, (202) 555-0101, English on file
+        2027-01-05 18:00  Kim Park #A writes to the office, and asks not to be called
+        2027-01-05 18:00  Kim Park #A is merged into Kim Park #B
+
+    2027-01-05 18:30  Cruz (Spanish) asks for a number
+      log: Ines Reyes #D
+      old: nobody
+           WRONG: passes over a callback that's due (see Ines Reyes #D, 2027-01-05 18:04)
+      new: Ines Reyes #D, for a callback in Spanish, due 2027-01-05 18:30
+      household: Ines Reyes #D, 202-555-0102, English on file
+        2027-01-05 18:01  Ann is given Ines Reyes #D
+        2027-01-05 18:04  Ann promises Ines Reyes #D a callback in Spanish, due 2027-01-05 18:30
+
+    The two versions differed on 2 of 2 requests for a number.
+    How often each version                             log  old  new
+      rings a household that asked not to be called      0    1    0
+      rings a household that's with another volunteer    0    0    0
+      passes over a callback that's due                  0    1    0
+      rings someone in a language they don't speak       0    0    0
+      rings a household that's waiting for a callback    0    0    0
+      rings a household that's cooling off               0    0    0
+
+    Calls made after a request not to be called:
+      none
+
+    Callbacks still owed:
+      none
+
+    Who gets called next, at 2027-01-06 18:00:
+      Ann: nobody
+      Cruz: Ines Reyes #E, +1 202 555 0103, in Spanish
+
+    """
+}
+
+test "a callback that's given up by asking is handed out again, and is still owed" {
+  contacts = """
+    id,first_name,last_name,phone,language
+    V9,Rosa,Diaz,202-555-0100,English
+    V2,Tom,Lee,202-555-0101,English
+
+    """
+
+  log = """
+    time,event,volunteer,record,language,due,into
+    2027-01-05 18:00,asks,Ann,V9,English,,
+    2027-01-05 18:03,call_back,Ann,V9,English,2027-01-05 18:30,
+    2027-01-05 18:30,asks,Ann,V9,English,,
+
+    """
+
+  volunteers: List<Str> = ["Ann:English"]
+  expect next_exit_code(contacts, log, volunteers, "2027-01-05 18:30") == 0
+  expect Stdout.out.utf8_lossy() == """
+    The two versions differed on 0 of 2 requests for a number.
+    How often each version                             log  old  new
+      rings a household that asked not to be called      0    0    0
+      rings a household that's with another volunteer    0    0    0
+      passes over a callback that's due                  0    0    0
+      rings someone in a language they don't speak       0    0    0
+      rings a household that's waiting for a callback    0    0    0
+      rings a household that's cooling off               0    0    0
+
+    Calls made after a request not to be called:
+      none
+
+    Callbacks still owed:
+      Rosa Diaz #V9, 202-555-0100, in English, due 2027-01-05 18:30
+
+    Who gets called next, at 2027-01-05 18:30:
+      Ann: Rosa Diaz #V9, 202-555-0100, for a callback in English, due 2027-01-05 18:30
+
+    """
+}
+
+test "with an empty log, the next calls go by the file" {
+  volunteers: List<Str> = ["Dao:Vietnamese", "Ben:English"]
+  expect next_exit_code(three_contacts, "{call_log.header}\n", volunteers, "2027-01-05 18:00") == 0
+  expect Stdout.out.utf8_lossy() == """
+    The two versions differed on 0 of 0 requests for a number.
+    How often each version                             log  old  new
+      rings a household that asked not to be called      0    0    0
+      rings a household that's with another volunteer    0    0    0
+      passes over a callback that's due                  0    0    0
+      rings someone in a language they don't speak       0    0    0
+      rings a household that's waiting for a callback    0    0    0
+      rings a household that's cooling off               0    0    0
+
+    Calls made after a request not to be called:
+      none
+
+    Callbacks still owed:
+      none
+
+    Who gets called next, at 2027-01-05 18:00:
+      Dao: Mai Tran #V5, 202-555-0102, in Vietnamese
+      Ben: Rosa Diaz #V9, 202-555-0100, in English
+
+    """
+}
+
+test "a time before the log's last line is refused" {
+  volunteers: List<Str> = ["Ann:English"]
+  expect next_exit_code(three_contacts, one_promise, volunteers, "2027-01-05 20:24") == 2
+  expect Stdout.out == "" and Log.lines[0].contains("--at")
+}
+
+test "so is a name that's repeated" {
+  volunteers: List<Str> = ["Ann:English", "Ann:Spanish"]
+  expect next_exit_code(three_contacts, one_promise, volunteers, "2027-01-06 18:00") == 2
+  expect Stdout.out == "" and Log.lines[0].contains("--next")
+}
