@@ -20,10 +20,23 @@ awk 'BEGIN {
   }
 }' > log.csv
 
+# It's replayed with and without --next, side by side to save time.
+set --
+for i in $(seq 300); do set -- "$@" --next "Ann $i:English+Somali"; done
+"$PROGRAM" --contacts contacts.csv --log log.csv "$@" --at '2027-02-01 18:00' > with_next &
 "$PROGRAM" --contacts contacts.csv --log log.csv > out
+wait $!
 grep -qE 'asked not to be called +200 +[0-9]+ +0$' out
 test "$(sed -n '/^Calls made after/,/^$/p' out | grep -c ' is given Al Wu #V[0-9]*1$')" = 200
 test "$(sed -n '/^Callbacks still owed/,$p' out | grep -c '^  Al Wu #V[0-9]*2, ')" = 200
+
+# Asking who's next only adds a list. Its 300 volunteers get the 200 callbacks and then 100 fresh
+# calls, each on a number of its own.
+head -n -302 with_next | cmp - out
+tail -n 300 with_next > next
+test "$(head -n 200 next | grep -c '#V[0-9]*2, .*, for a callback in Somali, ')" = 200
+test "$(tail -n 100 next | grep -c ', in English$')" = 100
+test "$(cut -d , -f 2 next | sort -u | wc -l)" = 300
 
 expect_refusal() {
   code=0
@@ -31,6 +44,9 @@ expect_refusal() {
   test "$code" = 2
   test ! -s out
 }
+
+expect_refusal --contacts contacts.csv --log log.csv --next Ann:English --at '2027-01-06 18:48'
+grep -q '^who-next: --at ' err
 
 # A bad last line stops all of the output.
 echo '2027-01-07 18:00,write_in,,nobody,,,' >> log.csv
