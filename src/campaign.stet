@@ -23,6 +23,12 @@ pub fn Contact.number(self) -> Number { phone.parse(@phone) else fail BadNumber 
 // No two volunteers have the same name.
 pub data Volunteer { name: Text, languages: List<Language> }
 
+pub spec fn have_different_names(volunteers: [Volunteer]) -> Bool {
+  every i in 0..volunteers.size {
+    every j in 0..i { volunteers[i].name != volunteers[j].name }
+  }
+}
+
 pub fn Volunteer.speaks(self, language: Language) -> Bool { @languages.has(language) }
 
 // Its language is the one that the person asked for, which may not be the one on file.

@@ -1,6 +1,6 @@
 // Whom each volunteer rings first, once a replay has reached the end of its log.
-import ./book { Book, Promise }
-import ./campaign { ContactId, Language, Volunteer }
+import ./book { Book, Call, Promise, is_on_file }
+import ./campaign { ContactId, Language, Volunteer, have_different_names }
 import ./selection
 
 // `due` is a callback's time, and is none for a fresh call.
@@ -9,11 +9,108 @@ pub data NextCall { contact: ContactId, language: Language, due: Moment? }
 // A call of none sends the volunteer away.
 pub data Line { volunteer: Text, call: NextCall? }
 
+spec fn has_the_same_households(before: Book, after: Book) -> Bool {
+  after.records.size == before.records.size and every id, was in before.records {
+    after.records[id].number == was.number
+      and after.records[id].household == was.household
+      and after.records[id].is_merged_away == was.is_merged_away
+  }
+}
+
+// Says whether the household is on a line above, or on the open call of someone yet to ask.
+spec fn is_taken(book: Book, above: [Line], asker: Str, contact: ContactId) -> Bool {
+  (any line in above {
+    line.call is some(call) and book.are_housemates(contact, call.contact)
+  })
+    or any call in book.calls {
+      book.are_housemates(contact, call.contact)
+        and call.volunteer != asker
+        and every line in above { line.volunteer != call.volunteer }
+    }
+}
+
+spec fn puts_callbacks_first(
+  book: Book,
+  above: [Line],
+  volunteer: Volunteer,
+  now: Moment,
+  given: NextCall?,
+) -> Bool {
+  every promise in book.promises {
+    if promise.callback.due <= now
+        and volunteer.languages.has(promise.callback.language)
+        and not book.is_stopped(promise.contact)
+        and not is_taken(book, above, volunteer.name, promise.contact) {
+      given is some(call) and call.due is some(due) and due <= promise.callback.due
+    }
+  }
+}
+
 // Everyone on the list dials at once. So the volunteers ask one after another, and each call holds
 // its household against those who ask later.
 pub fn list(take book: Book, volunteers: [Volunteer], now: Moment) -> List<Line> uses nothing {
+  proved require have_different_names(volunteers)
+
+  // Each volunteer has a line, in the order given, and speaks the language that it gives.
+  claim result.size == volunteers.size
+  claim every i, line in result {
+    line.volunteer == volunteers[i].name
+      and (line.call is not some(call) or volunteers[i].languages.has(call.language))
+  }
+
+  // I'm never on the list after anyone in my household has asked not to be called.
+  claim every line in result {
+    if line.call is some(call) {
+      is_on_file((old book).records, call.contact) and not (old book).is_stopped(call.contact)
+    }
+  }
+
+  // Nor am I given to a volunteer while another has my household, from the list or from the log.
+  claim every i, line in result {
+    if line.call is some(call) {
+      not is_taken(old book, result[..i], line.volunteer, call.contact)
+    }
+  }
+
+  // A due callback comes first, and the longest overdue comes first.
+  claim every i, line in result {
+    puts_callbacks_first(old book, result[..i], volunteers[i], now, line.call)
+  }
+
   var lines = List<Line>()
-  for volunteer in volunteers {
+  for done, volunteer in volunteers {
+    invariant lines.size == done and every i, line in lines { line.volunteer == volunteers[i].name }
+    invariant has_the_same_households(old book, book)
+    invariant every line in lines {
+      if line.call is some(call) {
+        book.calls.has(Call { volunteer: line.volunteer, contact: call.contact })
+      }
+    }
+
+    invariant every call in (old book).calls {
+      book.calls.has(call) or any line in lines { line.volunteer == call.volunteer }
+    }
+
+    invariant every call in book.calls {
+      (any line in lines { line.call is some(given) and given.contact == call.contact })
+        or ((old book).calls.has(call) and every line in lines { line.volunteer != call.volunteer })
+    }
+
+    invariant every i, line in lines {
+      if line.call is some(call) {
+        not is_taken(old book, lines[..i], line.volunteer, call.contact)
+      }
+    }
+
+    invariant every i, line in lines {
+      puts_callbacks_first(old book, lines[..i], volunteers[i], now, line.call)
+    }
+
+    prove every contact in 0..book.records.size {
+      book.is_with_another(contact, volunteer.name)
+        == is_taken(old book, lines, volunteer.name, contact)
+    }
+
     lines.push(Line { volunteer: volunteer.name, call: ask(edit book, volunteer, now) })
   }
 
@@ -21,11 +118,43 @@ pub fn list(take book: Book, volunteers: [Volunteer], now: Moment) -> List<Line>
 }
 
 fn ask(edit book: Book, volunteer: Volunteer, now: Moment) -> NextCall? {
+  claim has_the_same_households(old book, book)
+  claim book.promises == (old book).promises and identical(book.stopped, (old book).stopped)
+
+  // Nobody else's call is closed.
+  claim every call in (old book).calls { call.volunteer == volunteer.name or book.calls.has(call) }
+  claim every call in book.calls {
+    if call.volunteer == volunteer.name {
+      result?.contact == call.contact
+    } else {
+      (old book).calls.has(call)
+    }
+  }
+
+  claim if result is some(call) {
+    is_on_file((old book).records, call.contact)
+      and not (old book).is_stopped(call.contact)
+      and not (old book).is_with_another(call.contact, volunteer.name)
+      and volunteer.languages.has(call.language)
+      and book.calls.has(Call { volunteer: volunteer.name, contact: call.contact })
+  }
+
+  claim every promise in (old book).promises {
+    if promise.callback.due <= now
+        and volunteer.languages.has(promise.callback.language)
+        and not (old book).is_stopped(promise.contact)
+        and not (old book).is_with_another(promise.contact, volunteer.name) {
+      result is some(call) and call.due is some(due) and due <= promise.callback.due
+    }
+  }
+
   if book.call_of(volunteer.name) is not none {
     book.report(volunteer.name, :unfinished, now) catch _ { panic("the volunteer has a call") }
   }
 
   choice = try selection.choose(book, volunteer, now)
+
+  // allow(slow-guard): It searches the open calls, as the top of this function already has.
   book.start_call(volunteer.name, choice.contact())
   match choice {
     :callback(Promise { contact, callback }) => NextCall {

@@ -1,10 +1,11 @@
 // Reads --next and --at: who is about to sit down, and when.
 import ./call_log { Step }
-import ./campaign { Volunteer }
+import ./campaign { Volunteer, have_different_names }
 import ./wall_clock
 
 // The volunteers are in the order given.
 pub type Roster { pub readonly volunteers: List<Volunteer>, pub readonly at: Moment }
+  claim have_different_names(@volunteers)
 
 // Its reason begins with the option's name.
 pub data BadOption { reason: Text }
