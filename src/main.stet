@@ -129,6 +129,21 @@ fn run_replay(file: ContactFile, steps: [Step], tonight: Roster?) -> Tally {
     after Shadow.ask returned asked { transcript.describe(turn: asked) called }
   }
 
+  // Asking who's next can't change the rest, which has been put into words by then. It starts from
+  // the book that the replay left.
+  claim before next_calls.list(start, volunteers, now) {
+    Tally.summary returned _
+      and transcript.describe_findings returned _
+      and (any replay.play returned findings { identical(findings.book, start) })
+      and tonight is some(given)
+      and volunteers == given.volunteers
+      and now == given.at
+  }
+
+  claim if succeeds and tonight is not none {
+    any next_calls.list returned lines { transcript.describe_next_calls(lines: lines) called }
+  }
+
   legend = Legend { contacts: file.contacts, ids: file.ids[..] }
   var totals = Tally(has_log: true)
   io.with_stdout(print => {

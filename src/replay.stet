@@ -82,6 +82,19 @@ pub fn play<E>(contacts: [Contact], steps: [Step], on_turn: fn(Turn) fails E) ->
 
   claim if succeeds { still_owed returned result.owed }
 
+  // That's the book that's returned, and whoever wrote in at any point is still covered in it.
+  claim if succeeds {
+    any still_owed(final) returned _ { identical(final, result.book) }
+  }
+
+  claim if succeeds {
+    every step in steps {
+      if step.action is :write_in(me) {
+        me < result.book.records.size and result.book.is_stopped(me)
+      }
+    }
+  }
+
   var both = Shadow(OldQueue.open(contacts), none), unwanted_calls = List<Entry>()
   spec first = both.book
   for done, step in steps {
