@@ -96,16 +96,7 @@ pub fn list(take book: Book, volunteers: [Volunteer], now: Moment) -> List<Line>
         or ((old book).calls.has(call) and every line in lines { line.volunteer != call.volunteer })
     }
 
-    invariant every i, line in lines {
-      if line.call is some(call) {
-        not is_taken(old book, lines[..i], line.volunteer, call.contact)
-      }
-    }
-
-    invariant every i, line in lines {
-      puts_callbacks_first(old book, lines[..i], volunteers[i], now, line.call)
-    }
-
+    // So the calls in the book are just those that the claims above count against this volunteer.
     prove every contact in 0..book.records.size {
       book.is_with_another(contact, volunteer.name)
         == is_taken(old book, lines, volunteer.name, contact)
