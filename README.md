@@ -3,12 +3,13 @@
 Shadows a campaign's older Python calling queue with a new way to choose who is called. It plays
 invented evenings through both, checks whether either would ring someone it shouldn't, and prints
 each differing or wrong choice with the history of that household. It can also replay your own
-contact file and call log.
+contact file and call log, and say whom each volunteer rings first after it.
 
     stet release -o out/who-next    # builds it, which needs Python 3.11 or later and cc
     out/who-next
     out/who-next --lead new --seed 7 --evenings 2 --households 40 --volunteers 3
     out/who-next --contacts contacts.csv --log log.csv
+    out/who-next --contacts contacts.csv --log log.csv --next Ann:English --at '2027-01-06 18:30'
 
 Keep out/who-next.foreign beside the program. The first run's output includes this:
 
@@ -31,8 +32,8 @@ the output fails. If Python is killed or runs out of memory, it may exit with 10
 queue's faults and a log's wrong calls are expected, and don't change the exit code.
 
 ## Replaying your own calls
-`--contacts` and `--log` need each other, and go with no other option. Both files are CSV in UTF-8,
-and may have quoted cells, CRLF and a byte order mark.
+`--contacts` and `--log` need each other, and go with no other option but `--next` and `--at`. Both
+files are CSV in UTF-8, and may have quoted cells, CRLF and a byte order mark.
 
     id,first_name,last_name,phone,language
     V9,Rosa,Diaz,202-555-0100,English
@@ -72,6 +73,27 @@ promise. It leaves out households that have asked not to be called.
 
 If a file is bad, nothing is printed on standard output. Standard error has the file, the line and
 what's wrong, for every bad contact or else for the log's first bad line.
+
+## Tonight's first calls
+Give a replay `--next NAME:LANGUAGES` once for each volunteer, and `--at TIME`. The name ends at the
+first colon, and the languages and the time are written as in the log. With
+`--next Cruz:English+Spanish --next Ann:English --next Dao:Somali --at '2027-01-06 18:30'`, a third
+list follows the other two:
+
+    Who gets called next, at 2027-01-06 18:30:
+      Cruz: Rosa Diaz #V9, 202-555-0100, for a callback in Spanish, due 2027-01-06 18:30
+      Ann: Tom Lee #V2, 202-555-0101, in English
+      Dao: nobody
+
+The volunteers ask the new selection one after another, in the order given, so no two get the same
+household and all can dial at once. Asking first closes the volunteer's own unreported call. Anyone
+else's holds its household until they've asked too, so end the log with `close` if the evening is
+over. A fresh call shows the language that the person last asked for, or else the one on file. The old
+queue isn't asked, and nothing else that's printed changes.
+
+It exits with 2 and names the option if one of the two comes without the other or without both files,
+if a `--next` has no colon, an empty name or language or a name that's already used, or if the time
+isn't a real one or is before the log's last line.
 
 ## The two versions
 The old queue is legacy/callqueue.py. It keeps the contact records, which the new selection
@@ -138,6 +160,19 @@ versions from the history alone. The proofs cover calls that return, and don't r
 - Reading the files and printing the lists are only tested. So are the order of the first list, ties
   in the second, and that two entries which are exactly alike are both listed.
 
+**The list of who gets called next,** from what's remembered after the log's last line:
+- Nobody is on it whose household has asked not to be called, and nor is a record that's merged away.
+- No household is on it twice, or is given to one volunteer while it's on the unreported call of
+  another who hasn't asked yet.
+- Each volunteer has a line, in the order given, and speaks the language that it gives. If a callback
+  is due in a language that they speak, and the two rules above allow it, they get a callback that's
+  at least as overdue.
+- It's worked out after the summary and the other two lists have been put into words, and can't reach
+  the old queue. That the rest of the output is the same without it is only tested.
+- The rest is only tested, against the model on generated logs: who gets a fresh call, that a line's
+  language and due time are that person's, and that nobody is sent away needlessly. Reading the two
+  options and printing the list are only tested too, except that a name can't be repeated.
+
 **Any run that finishes:**
 - The exit code is 1 if the referee found a fault in any of the new selection's choices, and
   otherwise 0.
@@ -152,7 +187,7 @@ versions from the history alone. The proofs cover calls that return, and don't r
 - Reading and checking the two files, including which record a merged-away id stands for. Generated
   logs are written as CSV and replayed, and both lists are compared with the model's.
 - That each household is shown with its whole history, the summary's counts, and all that's printed.
-- That every ten-digit number is accepted, and that no two volunteers have the same name.
+- That every ten-digit number is accepted, and that no two invented volunteers have the same name.
 - The old queue, reading the contact records from it, and passing each event to it and the referee.
 - The invented town and evenings, and their hours.
 
@@ -167,4 +202,4 @@ Each request looks through the whole file, and nearly all of the time is Python'
 a million households and one volunteer takes 25 seconds, and of five million 3 minutes and 7.5 GB.
 
 Replaying a week's 10,500 requests against 20,000 contacts takes about 70 seconds. Thirty requests
-against a million contacts take 17 seconds and 1 GB.
+against a million contacts take 17 seconds and 1 GB. Each `--next` adds about 0.04 seconds at that size.
