@@ -111,7 +111,8 @@ The old queue is legacy/callqueue.py. It keeps the contact records, which the ne
 
 ## What's proved
 Nothing is proved about the Python, or about the referee (src/referee.stet), which judges both
-versions from the history alone. The proofs cover calls that return, and don't rule out a panic.
+versions from the history alone. Nor is it proved that the program never crashes. Reading the files
+and options, handing what was read to the proved code, and printing its answers are only tested.
 
 **The new selection's choice,** on each request that an evening or a log makes, whoever leads:
 - It's never anyone in a household that has asked not to be called, or that's with another
@@ -127,8 +128,8 @@ versions from the history alone. The proofs cover calls that return, and don't r
 **What it remembers:**
 - A phone number that's accepted is read as its last ten digits. Everyone on a number is in one
   household, a merge joins two and no others, and nothing splits one.
-- A request not to be called, on a call or to the office, stops its record's number and no other.
-  Nothing else stops a number or takes a request back, and after a merge it covers both households.
+- A request not to be called, on a call or to the office, covers that person's household and no
+  other, and is never taken back. If a merge joins that household to another, it covers both.
 - A report ends that volunteer's call and no other. It counts one attempt, cools the household off
   for the periods above, and settles or adds only that person's callbacks, as NOTES.md says.
 - A merge loses no callback, attempt, talk or cooling off, and the kept record's requested language
@@ -138,8 +139,7 @@ versions from the history alone. The proofs cover calls that return, and don't r
 - Closing an evening ends every call, and loses no callback.
 
 **A run of invented evenings that finishes:**
-- Every report that a volunteer has to make is passed on before the evening closes, and there are as
-  many closings as evenings.
+- Every evening is closed, and every report that a volunteer makes is recorded before then.
 - Each request not to be called that comes to the office, and each merge that needn't wait, takes
   effect in the minute that it comes, even if nobody asks for a number then. That the history shows
   that time is only tested.
@@ -149,36 +149,38 @@ versions from the history alone. The proofs cover calls that return, and don't r
 - Once a merge has come, made or not, the new selection chooses neither of its numbers while another
   volunteer has either, or after anyone on either has asked not to be called.
 
-**A replay that finishes,** given the lines that were read and the old queue's records:
-- Every line is followed, in order. The logged call is the one that's rung, and each report, request
-  and merge is remembered as above.
+**A replay that finishes:**
+- Every line is followed, in order. The logged call is the one that's rung, each report and merge is
+  remembered as above, and whoever writes to the office is covered from then on.
 - A logged call is among the calls made after a request not to be called if, and only if, someone in
   its household had asked by then. Its household is the one at the time of the call.
 - A promised callback is kept until a volunteer's report on a call to that person settles it, and
   follows them through merges. Those that are left at the end are the callbacks still owed, earliest
   due first, except for households that have asked not to be called.
-- Reading the files and printing the lists are only tested. So are the order of the first list, ties
-  in the second, and that two entries which are exactly alike are both listed.
+- Only tested: that each choice is made for its line's time and languages, that no line marks a
+  household as not to be called when it didn't ask, the order of the calls made after a request, ties
+  among the callbacks owed, and that two entries which are exactly alike are both listed.
 
 **The list of who gets called next,** from what's remembered after the log's last line:
 - Nobody is on it whose household has asked not to be called, and nor is a record that's merged away.
-- No household is on it twice, or is given to one volunteer while it's on the unreported call of
-  another who hasn't asked yet.
-- Each volunteer has a line, in the order given, and speaks the language that it gives. If a callback
-  is due in a language that they speak, and the two rules above allow it, they get a callback that's
-  at least as overdue.
-- It's worked out after the summary and the other two lists have been put into words, and can't reach
-  the old queue. That the rest of the output is the same without it is only tested.
-- The rest is only tested, against the model on generated logs: who gets a fresh call, that a line's
-  language and due time are that person's, and that nobody is sent away needlessly. Reading the two
-  options and printing the list are only tested too, except that a name can't be repeated.
+- No household is on it twice. None goes to one volunteer while another has an unreported call to it,
+  unless that other volunteer is higher on the list, and so has closed the call.
+- Each volunteer has one line, in the order given, and it names a language that they speak.
+- A due callback comes first: if one is due in a volunteer's language, and the first two rules allow
+  it, their line is marked as a callback that's at least as overdue. That the person on the line is
+  really owed that callback is only tested.
+- Asking changes nothing else that's printed. It's proved that the list is worked out last and without
+  the old queue, but that the rest of the output stays the same is only tested.
+- Only tested, against the model on generated logs: that a line's language and due time are that
+  person's, who gets a fresh call (so that nobody gets one while cooling off or waiting for a callback),
+  and that no volunteer is sent away needlessly.
 
 **Any run that finishes:**
 - The exit code is 1 if the referee found a fault in any of the new selection's choices, and
   otherwise 0.
-- Every request is put into words, which are only empty if the two versions' choices are the same
-  and neither they nor a logged call has a fault. What the words say, and that they're printed, is
-  only tested.
+- A description is written for every request where the two versions differ, or where the referee
+  finds the new choice wrong.
+- Only tested: what a description says, and that a wrong old choice or logged call always gets one.
 
 ## What's only tested
 - The referee. It judges rules 1 to 4 of NOTES.md, and not rule 5, the order of calls or the limits
