@@ -1126,3 +1126,29 @@ test "so is a name that's repeated" {
   expect next_exit_code(three_contacts, one_promise, volunteers, "2027-01-06 18:00") == 2
   expect Stdout.out == "" and Log.lines[0].contains("--next")
 }
+
+test "a second log is refused, so a request in the first can't be lost" {
+  Fs.files["contacts.csv"] = copy one_contact.bytes
+  Fs.files["monday.csv"] = concat([call_log.header, "\n2027-01-04 17:00,write_in,,V1,,,\n"])
+  Fs.files["tuesday.csv"] = concat([call_log.header, "\n2027-01-05 20:25,close,,,,,\n"])
+  Env.arguments = ["--contacts", "contacts.csv", "--log", "monday.csv", "--log", "tuesday.csv"]
+  Env.arguments.append(next_options(["Ann:English"], "2027-01-06 18:00"))
+  expect main() == 2 and Stdout.out == ""
+  expect Log.lines[0].contains("--log was given twice")
+}
+
+test "no option but --next may be given twice, even with the same value" {
+  invented: List<Text> = [
+    "--seed=7", "--evenings=1", "--households=2", "--volunteers=1", "--lead=new",
+  ]
+  replayed: List<Text> = ["--contacts=contacts.csv", "--log=log.csv", "--at=2027-01-06 18:00"]
+  Fs.files["contacts.csv"] = copy one_contact.bytes
+  Fs.files["log.csv"] = copy call_log.header.bytes
+
+  repeated = each(invented + replayed)
+  (option, some(value)) = repeated.cut('=') else panic("each has a value")
+  Env.arguments = if invented.has(repeated) { invented } else { replayed + ["--next=Ann:English"] }
+  Env.arguments.append([option, value])
+  expect main() == 2 and Stdout.out == ""
+  expect Log.lines[0].contains("{option} was given twice")
+}
