@@ -5,7 +5,7 @@
 - If both of my merged records had asked for a language, which did I "last ask for"? For now the list gives the kept record's, even if the other's came later, since that's the one that the volunteer was chosen for.
 
 ## Rules that must always hold
-Rules 1 to 8 are for the new selection, and 9 to 12 for a replay. Rules 1 to 5 also hold for the list of who gets called next. The old queue breaks the first four, and the command is there to show where.
+Rules 1 to 8 are for the new selection, and 9 to 13 for a replay. Rules 1 to 5 also hold for the list of who gets called next. The old queue breaks the first four, and the command is there to show where.
 1. If anyone on my number asks not to be called, none of us is called again, even after records are merged.
 2. My household is never with two volunteers at once.
 3. When my callback is due, a volunteer who speaks its language gets it before any fresh call.
@@ -18,6 +18,7 @@ Rules 1 to 8 are for the new selection, and 9 to 12 for a replay. Rules 1 to 5 a
 10. Every callback that I'm still owed is listed, unless my household has asked not to be called.
 11. Asking who's next changes nothing else that's printed, so the counts and the callbacks still owed stay the same.
 12. I'm never on the list of who gets called next after anyone in my household has asked not to be called.
+13. No log that I name is silently ignored.
 
 ## Other rules
 - Fresh calls go to whoever has been tried least, and then in the file's order. Nobody gets one after they've talked with a volunteer, or after three attempts. A callback has neither limit.
@@ -43,4 +44,4 @@ Rules 1 to 8 are for the new selection, and 9 to 12 for a replay. Rules 1 to 5 a
 - A time is in the years 0001 to 9999. A callback may already be due when it's promised.
 - A record that has two promises after a merge is listed once for each.
 - A `--next` name is matched exactly with the log's volunteers, and needn't be one of them. An unreported call of someone who isn't named still holds its household, however much later `--at` is.
-- If the log has no lines, `--at` may be any real time. If it's given twice, the last one counts, as with the other options.
+- If the log has no lines, `--at` may be any real time.

@@ -31,6 +31,9 @@ or a bad file, or if who-next.foreign is missing, and with 3 if the old queue ra
 the output fails. If Python is killed or runs out of memory, it may exit with 101 instead. The old
 queue's faults and a log's wrong calls are expected, and don't change the exit code.
 
+Only `--next` may be given more than once. Any other option that's repeated is wrong, even with the
+same value, and is named on standard error.
+
 ## Replaying your own calls
 `--contacts` and `--log` need each other, and go with no other option but `--next` and `--at`. Both
 files are CSV in UTF-8, and may have quoted cells, CRLF and a byte order mark.
@@ -56,6 +59,12 @@ Times have no time zone, and never go back. Each event fills in its time and jus
 | `write_in` | record, who asks the office not to call |
 | `merge` | record, which is merged away, and into, which is kept |
 | `close` | none. It closes the evening's unreported calls. |
+
+A replay takes one log. To join several, list them oldest first, and keep only the first one's header:
+
+    awk 'NR == 1 || FNR > 1' monday.csv tuesday.csv > log.csv
+
+If their times overlap, sort the joined rows by time, and keep the order of rows that have the same one.
 
 Both versions choose at each `asks`, but the logged call is the one that's rung, and it's judged by the
 same rules. A request is printed, with a `log:` choice, if the versions differ or any of the three

@@ -171,7 +171,7 @@ fn main() -> u8 {
     result == if totals.is_new_faultless() { 0 } else { 1 }
   }
 
-  options = cli.read<Options>("who-next") catch e { return cli.report(e) }
+  options = cli.read<Options>("who-next", reject_repeats: true) catch e { return cli.report(e) }
   job = job_of(options) catch e {
     match e {
       io.Error(error) => Log.line("who-next: {system.unquoted_line(error.unquoted())}")
