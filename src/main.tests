@@ -1152,3 +1152,91 @@ test "no option but --next may be given twice, even with the same value" {
   expect main() == 2 and Stdout.out == ""
   expect Log.lines[0].contains("{option} was given twice")
 }
+
+test "a stand-in that can't be dialed is a bad contact, so it can't join strangers" {
+  contacts = """
+    id,first_name,last_name,phone,language
+    V1,Rosa,Diaz,202-555-0100,English
+    V2,Tom,Lee,202-555-0101,English
+    V3,Rosa,Diaz,000-000-0000,English
+    V4,Tom,Lee,000-000-0000,English
+
+    """
+
+  log = """
+    time,event,volunteer,record,language,due,into
+    2027-01-05 18:00,asks,Ann,V1,English,,
+    2027-01-05 18:03,call_back,Ann,V1,Spanish,2027-01-06 18:30,
+    2027-01-05 18:04,write_in,,V2,,,
+    2027-01-05 19:00,merge,,V3,,,V1
+    2027-01-05 19:00,merge,,V4,,,V2
+
+    """
+
+  expect replay_exit_code(contacts, log) == 2 and Stdout.out == ""
+  expect Log.lines == [
+    `who-next: contacts.csv: line 4: the phone "000-000-0000" can't be dialed, as its ten digits begin with 0 or 1`,
+    `who-next: contacts.csv: line 5: the phone "000-000-0000" can't be dialed, as its ten digits begin with 0 or 1`,
+  ]
+}
+
+test "so is a number that has the country code and is a digit short" {
+  contacts = """
+    id,first_name,last_name,phone,language
+    V1,Rosa,Diaz,202-555-0100,English
+    V2,Tom,Lee,202-555-0101,English
+    V3,Luis,Diaz,+1 202 555 010,English
+
+    """
+
+  log = """
+    time,event,volunteer,record,language,due,into
+    2027-01-05 17:00,write_in,,V1,,,
+
+    """
+
+  expect replay_exit_code(contacts, log) == 2 and Stdout.out == ""
+  expect Log.lines == [
+    `who-next: contacts.csv: line 4: the phone "+1 202 555 010" can't be dialed, as its ten digits begin with 0 or 1`,
+  ]
+}
+
+test "any other stand-in is one real household" {
+  contacts = """
+    id,first_name,last_name,phone,language
+    V1,Rosa,Diaz,999-999-9999,English
+    V2,Tom,Lee,+1 999 999 9999,English
+    V3,Kim,Park,1-200-000-0000,English
+
+    """
+
+  log = """
+    time,event,volunteer,record,language,due,into
+
+    """
+
+  volunteers: List<Str> = ["Ann:English", "Ben:English", "Eve:English"]
+  expect next_exit_code(contacts, log, volunteers, "2027-01-06 18:00") == 0
+  expect Stdout.out.utf8_lossy() == """
+    The two versions differed on 0 of 0 requests for a number.
+    How often each version                             log  old  new
+      rings a household that asked not to be called      0    0    0
+      rings a household that's with another volunteer    0    0    0
+      passes over a callback that's due                  0    0    0
+      rings someone in a language they don't speak       0    0    0
+      rings a household that's waiting for a callback    0    0    0
+      rings a household that's cooling off               0    0    0
+
+    Calls made after a request not to be called:
+      none
+
+    Callbacks still owed:
+      none
+
+    Who gets called next, at 2027-01-06 18:00:
+      Ann: Rosa Diaz #V1, 999-999-9999, in English
+      Ben: Kim Park #V3, 1-200-000-0000, in English
+      Eve: nobody
+
+    """
+}
