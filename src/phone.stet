@@ -1,6 +1,7 @@
 // Phone numbers are compared by their digits, since the same one is typed in many ways.
 
-pub type Number = distinct Int
+// One that can be dialed: it has ten digits, and no area code begins with 0 or 1.
+pub type Number = distinct Int where 2_000_000_000 <= it <= 9_999_999_999
 
 // Returns none unless there are ten digits, which may follow the country code 1.
 pub fn parse(spelling: Str) -> Number? {
@@ -40,7 +41,7 @@ expect parse(each("", "none", "555-0100", "+4 202 555 0100", "202-555-0100 x12")
 
 type TenDigits = Int where 0 <= it <= 9_999_999_999
 
-test "any ten digits are a number, whatever is typed between them" (
+test "ten digits are a number unless they begin with 0 or 1, whatever is typed between them" (
   digits: TenDigits,
   has_country_code: Bool,
   filler: Text,
@@ -48,5 +49,12 @@ test "any ten digits are a number, whatever is typed between them" (
   gap = filler.bytes.filter(byte => byte is not '0'..='9').utf8_lossy()
   var spelling = if has_country_code { "+1" } else { "" }
   for digit in digits.zero_pad(10).chars { spelling += "{gap}{digit}" }
-  expect parse(spelling) == Number(digits)
+  if digits.zero_pad(10)[0] is '0' | '1' {
+    expect parse(spelling) is none
+  } else {
+    expect parse(spelling) == Number(digits)
+  }
 }
+
+expect parse(each("000-000-0000", "1-099-999-9999", "199-999-9999", "1-199-999-9999")) is none
+expect parse(each("200-000-0000", "1-200-000-0000", "999-999-9999")) is not none
