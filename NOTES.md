@@ -36,7 +36,7 @@ Rules 1 to 8 are for the new selection, and 9 to 13 for a replay. Rules 1 to 5 a
 - A call that's under way goes on through a merge, and holds the whole joined household until it ends. If its record is merged away, its report or its closing with no report counts in full for the record that's kept, and names that one in the history. So no answer settles a due callback that either record was promised. The earlier "is given" line stays as it was, and is what a WRONG line cites for the call.
 - A request not to be called can also come to the office at any time. It doesn't end a call that's under way.
 - An unreported call holds its household until its volunteer asks again or the evening closes.
-- A phone number has ten digits, which may follow a 1. A record with any other number ends the run. In a contact file it may otherwise have only spaces and `+-.()`.
+- A phone number has ten digits, which may follow a 1, and can't themselves begin with 0 or 1. A record with any other number ends the run. In a contact file it may otherwise have only spaces and `+-.()`.
 - An invented evening hands out numbers from 18:00 to 20:00, and closes at 20:25. A volunteer who is sent away asks again in 15 minutes.
 - In a replay the logged call is the one that's rung, even if it's wrong. Lines that have the same time happen in the log's order, and the end of the log closes no call.
 - A file has to be UTF-8. Blank lines are skipped, but not a row of empty cells. A row that spans lines is reported by its first.

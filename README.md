@@ -42,8 +42,11 @@ files are CSV in UTF-8, and may have quoted cells, CRLF and a byte order mark.
     V9,Rosa,Diaz,202-555-0100,English
 
 An id is any unique text, and the rows give the file's order. Only first and last names may be empty.
-A phone has ten digits, which may follow a 1, and otherwise only spaces and `+-.()`. A language is any
-name, matched exactly.
+A phone has ten digits, which may follow a 1, and otherwise only spaces and `+-.()`. The ten can't begin
+with 0 or 1, since such a number can't be dialed. A language is any name, matched exactly.
+
+Leave out contacts who have no number. The stand-in `000-000-0000` is refused, but any other, such as
+`999-999-9999`, counts as one real household: it's handed out to dial, and a merge joins it to others.
 
     time,event,volunteer,record,language,due,into
     2027-01-05 18:00,asks,Ann,V9,English,,
@@ -135,8 +138,8 @@ and options, handing what was read to the proved code, and printing its answers 
 - A volunteer is only sent away if these rules leave nobody to ring.
 
 **What it remembers:**
-- A phone number that's accepted is read as its last ten digits. Everyone on a number is in one
-  household, a merge joins two and no others, and nothing splits one.
+- A phone number that's accepted is read as its last ten digits, which don't begin with 0 or 1.
+  Everyone on a number is in one household, a merge joins two and no others, and nothing splits one.
 - A request not to be called, on a call or to the office, covers that person's household and no
   other, and is never taken back. If a merge joins that household to another, it covers both.
 - A report ends that volunteer's call and no other. It counts one attempt, cools the household off
@@ -198,13 +201,14 @@ and options, handing what was read to the proved code, and printing its answers 
 - Reading and checking the two files, including which record a merged-away id stands for. Generated
   logs are written as CSV and replayed, and both lists are compared with the model's.
 - That each household is shown with its whole history, the summary's counts, and all that's printed.
-- That every ten-digit number is accepted, and that no two invented volunteers have the same name.
+- That every number that can be dialed is accepted, and that no two invented volunteers have the same
+  name.
 - The old queue, reading the contact records from it, and passing each event to it and the referee.
 - The invented town and evenings, and their hours.
 
 ## What's checked as it runs
-The run ends with 3 unless the old queue's records are numbered in order and have ten-digit phone
-numbers, it only chooses records that are on file, and both versions have the same records at the
+The run ends with 3 unless the old queue's records are numbered in order and have phone numbers that
+can be dialed, it only chooses records that are on file, and both versions have the same records at the
 end of each evening, or at each `close` in a log.
 
 ## Size

@@ -27,6 +27,8 @@ pub fn read(file: [u8]) -> ContactFile {
       reasons.push(
         "the phone \"{spelling}\" has to be ten digits, which may follow a 1, with only spaces and +-.()"
       )
+    } else if phone.parse(spelling) is none {
+      reasons.push("the phone \"{spelling}\" can't be dialed, as its ten digits begin with 0 or 1")
     }
 
     if language.is_empty() { reasons.push("the language is empty") }

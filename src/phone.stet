@@ -3,7 +3,7 @@
 // One that can be dialed: it has ten digits, and no area code begins with 0 or 1.
 pub type Number = distinct Int where 2_000_000_000 <= it <= 9_999_999_999
 
-// Returns none unless there are ten digits, which may follow the country code 1.
+// Returns none unless there are ten digits that can be dialed, which may follow the country code 1.
 pub fn parse(spelling: Str) -> Number? {
   // Only the last ten digits count, so punctuation and the country code can't split a household.
   spec typed = spelling.bytes.filter(byte => byte.is_digit())
@@ -12,17 +12,21 @@ pub fn parse(spelling: Str) -> Number? {
       and parsed_int(typed[typed.size - 10..]) == Int(number)
   }
 
+  Number.of(try ten_digits(spelling))
+}
+
+fn ten_digits(spelling: Str) -> Int? {
   digits = spelling.bytes.filter(byte => byte.is_digit())
   national = if digits.size == 11 { try digits.strip_prefix("1") } else { digits[..] }
   if national.size != 10 { return none }
-  Number(try national.to_int())
+  national.to_int()
 }
 
 const punctuation = ascii_set(" +-.()")
 
-// Says whether it's a number and nothing else. `parse` alone would count an extension's digits.
+// Says whether it's ten digits and nothing else. `parse` alone would count an extension's digits.
 pub fn is_plain(spelling: Str) -> Bool {
-  parse(spelling) is not none
+  ten_digits(spelling) is not none
     and spelling.bytes.all(byte => byte.is_digit() or punctuation.has(byte))
 }
 
