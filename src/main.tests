@@ -1240,3 +1240,96 @@ test "any other stand-in is one real household" {
 
     """
 }
+
+test "last night's unreported call doesn't keep a due callback off the list" {
+  contacts = """
+    id,first_name,last_name,phone,language
+    V1,Rosa,Diaz,202-555-0100,English
+    V2,Tom,Lee,202-555-0101,English
+
+    """
+
+  log = """
+    time,event,volunteer,record,language,due,into
+    2027-01-05 18:00,asks,Ann,V1,English,,
+    2027-01-05 18:03,call_back,Ann,V1,Spanish,2027-01-06 18:30,
+    2027-01-06 18:30,asks,Ann,V1,English+Spanish,,
+
+    """
+
+  volunteers: List<Str> = ["Cruz:English+Spanish", "Ann:English"]
+  expect next_exit_code(contacts, log, volunteers, "2027-01-07 18:00") == 0
+  expect Stdout.out.utf8_lossy() == """
+    The two versions differed on 0 of 2 requests for a number.
+    How often each version                             log  old  new
+      rings a household that asked not to be called      0    0    0
+      rings a household that's with another volunteer    0    0    0
+      passes over a callback that's due                  0    0    0
+      rings someone in a language they don't speak       0    0    0
+      rings a household that's waiting for a callback    0    0    0
+      rings a household that's cooling off               0    0    0
+
+    Calls made after a request not to be called:
+      none
+
+    Callbacks still owed:
+      Rosa Diaz #V1, 202-555-0100, in Spanish, due 2027-01-06 18:30
+
+    Who gets called next, at 2027-01-07 18:00:
+      Cruz: Rosa Diaz #V1, 202-555-0100, for a callback in Spanish, due 2027-01-06 18:30
+      Ann: Tom Lee #V2, 202-555-0101, in English
+
+    """
+}
+
+test "the call of a volunteer who isn't named still holds its household" {
+  contacts = """
+    id,first_name,last_name,phone,language
+    V1,Rosa,Diaz,202-555-0100,English
+    V2,Tom,Lee,202-555-0101,English
+    V3,Kim,Park,202-555-0102,English
+
+    """
+
+  log = """
+    time,event,volunteer,record,language,due,into
+    2027-01-05 18:00,asks,Ann,V1,English,,
+    2027-01-05 18:03,call_back,Ann,V1,Spanish,2027-01-06 18:30,
+    2027-01-06 18:30,asks,Eve,V1,Spanish,,
+    2027-01-06 18:30,asks,Ann,V2,English,,
+
+    """
+
+  volunteers: List<Str> = ["Cruz:English+Spanish", "Ann:English"]
+  expect next_exit_code(contacts, log, volunteers, "2027-01-07 18:00") == 0
+  expect Stdout.out.utf8_lossy() == """
+    2027-01-06 18:30  Eve (Spanish) asks for a number
+      log: Rosa Diaz #V1
+      old: nobody
+           WRONG: passes over a callback that's due (see Rosa Diaz #V1, 2027-01-05 18:03)
+      new: Rosa Diaz #V1, for a callback in Spanish, due 2027-01-06 18:30
+      household: Rosa Diaz #V1, 202-555-0100, English on file
+        2027-01-05 18:00  Ann is given Rosa Diaz #V1
+        2027-01-05 18:03  Ann promises Rosa Diaz #V1 a callback in Spanish, due 2027-01-06 18:30
+
+    The two versions differed on 1 of 3 requests for a number.
+    How often each version                             log  old  new
+      rings a household that asked not to be called      0    0    0
+      rings a household that's with another volunteer    0    0    0
+      passes over a callback that's due                  0    1    0
+      rings someone in a language they don't speak       0    0    0
+      rings a household that's waiting for a callback    0    0    0
+      rings a household that's cooling off               0    0    0
+
+    Calls made after a request not to be called:
+      none
+
+    Callbacks still owed:
+      Rosa Diaz #V1, 202-555-0100, in Spanish, due 2027-01-06 18:30
+
+    Who gets called next, at 2027-01-07 18:00:
+      Cruz: Kim Park #V3, 202-555-0102, in English
+      Ann: nobody
+
+    """
+}
