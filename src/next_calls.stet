@@ -17,20 +17,23 @@ spec fn has_the_same_households(before: Book, after: Book) -> Bool {
   }
 }
 
-// Says whether the household is on a line above, or on the open call of someone yet to ask.
-spec fn is_taken(book: Book, above: [Line], asker: Str, contact: ContactId) -> Bool {
+spec fn is_named(volunteers: [Volunteer], name: Str) -> Bool {
+  any volunteer in volunteers { volunteer.name == name }
+}
+
+// Says whether the household is on a line above, or with a volunteer who isn't named.
+spec fn is_taken(book: Book, volunteers: [Volunteer], above: [Line], contact: ContactId) -> Bool {
   (any line in above {
     line.call is some(call) and book.are_housemates(contact, call.contact)
   })
     or any call in book.calls {
-      book.are_housemates(contact, call.contact)
-        and call.volunteer != asker
-        and every line in above { line.volunteer != call.volunteer }
+      book.are_housemates(contact, call.contact) and not is_named(volunteers, call.volunteer)
     }
 }
 
 spec fn puts_callbacks_first(
   book: Book,
+  volunteers: [Volunteer],
   above: [Line],
   volunteer: Volunteer,
   now: Moment,
@@ -40,7 +43,7 @@ spec fn puts_callbacks_first(
     if promise.callback.due <= now
         and volunteer.languages.has(promise.callback.language)
         and not book.is_stopped(promise.contact)
-        and not is_taken(book, above, volunteer.name, promise.contact) {
+        and not is_taken(book, volunteers, above, promise.contact) {
       given is some(call) and call.due is some(due) and due <= promise.callback.due
     }
   }
@@ -68,13 +71,13 @@ pub fn list(take book: Book, volunteers: [Volunteer], now: Moment) -> List<Line>
   // Nor am I given to a volunteer while another has my household, from the list or from the log.
   claim every i, line in result {
     if line.call is some(call) {
-      not is_taken(old book, result[..i], line.volunteer, call.contact)
+      not is_taken(old book, volunteers, result[..i], call.contact)
     }
   }
 
   // A due callback comes first, and the longest overdue comes first.
   claim every i, line in result {
-    puts_callbacks_first(old book, result[..i], volunteers[i], now, line.call)
+    puts_callbacks_first(old book, volunteers, result[..i], volunteers[i], now, line.call)
   }
 
   var lines = List<Line>()
@@ -99,7 +102,7 @@ pub fn list(take book: Book, volunteers: [Volunteer], now: Moment) -> List<Line>
     // So the calls in the book are just those that the claims above count against this volunteer.
     prove every contact in 0..book.records.size {
       book.is_with_another(contact, volunteer.name)
-        == is_taken(old book, lines, volunteer.name, contact)
+        == is_taken(old book, volunteers, lines, contact)
     }
 
     lines.push(Line { volunteer: volunteer.name, call: ask(edit book, volunteer, now) })

@@ -176,7 +176,6 @@ test "whatever a log says, both lists are the model's, and the referee agrees" (
 
 // The model's answer if this volunteer asked now, after those who already have.
 fn Scribe.next_call(edit self, volunteer: Volunteer) -> NextCall? {
-  @give_up_call(volunteer.name)
   contact = try @model.next_for(volunteer, @now)
   call = if @model.next_callback(volunteer, @now) is some((_, callback)) {
     NextCall { contact, language: callback.language, due: callback.due }
@@ -201,6 +200,8 @@ test "whatever a log says, the next calls are the model's" (
 
   scribe.make(:wait(quarters_later))
   seated = Set.of(returning).keys().map(who => volunteers[who]) + [ben]
+  for volunteer in seated { scribe.give_up_call(volunteer.name) }
+
   var expected = List<Line>()
   for volunteer in seated {
     expected.push(Line { volunteer: volunteer.name, call: scribe.next_call(volunteer) })
