@@ -1,11 +1,10 @@
 # Notes
 
 ## Open questions
-- Should each line of "Who gets called next" allow for the lines above it? The ticket could mean that each volunteer asks alone, but then two who share a language would dial the same household, against rule 2. So for now they ask one after another, in the order given. It follows that a later volunteer's unreported call still holds its household while an earlier one asks.
-- If both of my merged records had asked for a language, which did I "last ask for"? For now the list gives the kept record's, even if the other's came later, since that's the one that the volunteer was chosen for.
+None.
 
 ## Rules that must always hold
-Rules 1 to 8 are for the new selection, and 9 to 13 for a replay. Rules 1 to 5 also hold for the list of who gets called next. The old queue breaks the first four, and the command is there to show where.
+Rules 1 to 8 are for the new selection, and 9 to 15 for a replay. Rules 1 to 5 also hold for the list of who gets called next. The old queue breaks the first four, and the command is there to show where.
 1. If anyone on my number asks not to be called, none of us is called again, even after records are merged.
 2. My household is never with two volunteers at once.
 3. When my callback is due, a volunteer who speaks its language gets it before any fresh call.
@@ -19,6 +18,8 @@ Rules 1 to 8 are for the new selection, and 9 to 13 for a replay. Rules 1 to 5 a
 11. Asking who's next changes nothing else that's printed, so the counts and the callbacks still owed stay the same.
 12. I'm never on the list of who gets called next after anyone in my household has asked not to be called.
 13. No log that I name is silently ignored.
+14. While my callback is due, no volunteer who speaks its language is listed for a fresh call, unless my household has asked not to be called, is on an earlier line, or is with a volunteer who isn't named.
+15. No household is on the list twice.
 
 ## Other rules
 - Fresh calls go to whoever has been tried least, and then in the file's order. Nobody gets one after they've talked with a volunteer, or after three attempts. A callback has neither limit.
@@ -32,7 +33,7 @@ Rules 1 to 8 are for the new selection, and 9 to 13 for a replay. Rules 1 to 5 a
 - If a logged merge leaves someone on two calls, the second report counts like any other. So it can settle or replace a callback that the first has just promised.
 - A call is judged by the households as they were when it was made, so a later merge never puts it among the calls made after a request.
 - A merge joins the households on both numbers, and a request not to be called from either covers both for good.
-- In a merge, the record that's kept gains the other's attempts and callbacks, and is rung on its own number. If both had asked for a language, its own stands for fresh calls.
+- In a merge, the record that's kept gains the other's attempts and callbacks, and is rung on its own number. If both had asked for a language, its own stands for fresh calls, even if the other's came later.
 - A call that's under way goes on through a merge, and holds the whole joined household until it ends. If its record is merged away, its report or its closing with no report counts in full for the record that's kept, and names that one in the history. So no answer settles a due callback that either record was promised. The earlier "is given" line stays as it was, and is what a WRONG line cites for the call.
 - A request not to be called can also come to the office at any time. It doesn't end a call that's under way.
 - An unreported call holds its household until its volunteer asks again or the evening closes.
@@ -43,5 +44,6 @@ Rules 1 to 8 are for the new selection, and 9 to 13 for a replay. Rules 1 to 5 a
 - Cells aren't trimmed, and are matched and printed exactly as they are. Only an `asks` line splits its language at `+`, and none of the parts may be empty.
 - A time is in the years 0001 to 9999. A callback may already be due when it's promised.
 - A record that has two promises after a merge is listed once for each.
+- Closing a `--next` volunteer's unreported call cools its household off from `--at`, so on that list it can only get a due callback.
 - A `--next` name is matched exactly with the log's volunteers, and needn't be one of them. An unreported call of someone who isn't named still holds its household, however much later `--at` is.
 - If the log has no lines, `--at` may be any real time.

@@ -97,11 +97,11 @@ list follows the other two:
       Ann: Tom Lee #V2, 202-555-0101, in English
       Dao: nobody
 
-The volunteers ask the new selection one after another, in the order given, so no two get the same
-household and all can dial at once. Asking first closes the volunteer's own unreported call. Anyone
-else's holds its household until they've asked too, so end the log with `close` if the evening is
-over. A fresh call shows the language that the person last asked for, or else the one on file. The old
-queue isn't asked, and nothing else that's printed changes.
+First, everyone named has their unreported call closed, at that time. Then they ask the new selection
+one after another, in the order given, so no two get the same household and all can dial at once. The
+call of a volunteer who isn't named still holds its household, so end the log with `close` if the
+evening is over. A fresh call shows the language that the person last asked for, or else the one on
+file. The old queue isn't asked, and nothing else that's printed changes.
 
 It exits with 2 and names the option if one of the two comes without the other or without both files,
 if a `--next` has no colon, an empty name or language or a name that's already used, or if the time
@@ -175,12 +175,13 @@ and options, handing what was read to the proved code, and printing its answers 
 
 **The list of who gets called next,** from what's remembered after the log's last line:
 - Nobody is on it whose household has asked not to be called, and nor is a record that's merged away.
-- No household is on it twice. None goes to one volunteer while another has an unreported call to it,
-  unless that other volunteer is higher on the list, and so has closed the call.
+- No household is on it twice, and none is on it while a volunteer who isn't named has an unreported
+  call to it.
 - Each volunteer has one line, in the order given, and it names a language that they speak.
-- A due callback comes first: if one is due in a volunteer's language, and the first two rules allow
-  it, their line is marked as a callback that's at least as overdue. That the person on the line is
-  really owed that callback is only tested.
+- A due callback comes first: if one is due in a volunteer's language, their line is marked as a
+  callback that's at least as overdue, unless the household has asked not to be called, is on an
+  earlier line, or is with a volunteer who isn't named. That the person on the line is really owed that
+  callback is only tested.
 - Asking changes nothing else that's printed. It's proved that the list is worked out last and without
   the old queue, but that the rest of the output stays the same is only tested.
 - Only tested, against the model on generated logs: that a line's language and due time are that

@@ -49,8 +49,8 @@ spec fn puts_callbacks_first(
   }
 }
 
-// Everyone on the list dials at once. So the volunteers ask one after another, and each call holds
-// its household against those who ask later.
+// Everyone on the list dials at once, so none of them is still on a call from the log. They choose
+// one after another, and each call holds its household against those who choose later.
 pub fn list(take book: Book, volunteers: [Volunteer], now: Moment) -> List<Line> uses nothing {
   proved require have_different_names(volunteers)
 
@@ -80,6 +80,8 @@ pub fn list(take book: Book, volunteers: [Volunteer], now: Moment) -> List<Line>
     puts_callbacks_first(old book, volunteers, result[..i], volunteers[i], now, line.call)
   }
 
+  close_calls(edit book, volunteers, now)
+
   var lines = List<Line>()
   for done, volunteer in volunteers {
     invariant lines.size == done and every i, line in lines { line.volunteer == volunteers[i].name }
@@ -91,18 +93,20 @@ pub fn list(take book: Book, volunteers: [Volunteer], now: Moment) -> List<Line>
     }
 
     invariant every call in (old book).calls {
-      book.calls.has(call) or any line in lines { line.volunteer == call.volunteer }
+      book.calls.has(call) or is_named(volunteers, call.volunteer)
     }
 
     invariant every call in book.calls {
-      (any line in lines { line.call is some(given) and given.contact == call.contact })
-        or ((old book).calls.has(call) and every line in lines { line.volunteer != call.volunteer })
+      (any line in lines {
+        line.volunteer == call.volunteer
+          and line.call is some(given)
+          and given.contact == call.contact
+      }) or ((old book).calls.has(call) and not is_named(volunteers, call.volunteer))
     }
 
     // So the calls in the book are just those that the claims above count against this volunteer.
     prove every contact in 0..book.records.size {
-      book.is_with_another(contact, volunteer.name)
-        == is_taken(old book, volunteers, lines, contact)
+      book.is_on_a_call(contact) == is_taken(old book, volunteers, lines, contact)
     }
 
     lines.push(Line { volunteer: volunteer.name, call: ask(edit book, volunteer, now) })
@@ -111,44 +115,54 @@ pub fn list(take book: Book, volunteers: [Volunteer], now: Moment) -> List<Line>
   lines
 }
 
-fn ask(edit book: Book, volunteer: Volunteer, now: Moment) -> NextCall? {
+// Closes these volunteers' unreported calls, and nobody else's.
+fn close_calls(edit book: Book, volunteers: [Volunteer], now: Moment) {
   claim has_the_same_households(old book, book)
   claim book.promises == (old book).promises and identical(book.stopped, (old book).stopped)
+  claim every call in (old book).calls {
+    book.calls.has(call) or is_named(volunteers, call.volunteer)
+  }
 
-  // Nobody else's call is closed.
-  claim every call in (old book).calls { call.volunteer == volunteer.name or book.calls.has(call) }
   claim every call in book.calls {
-    if call.volunteer == volunteer.name {
-      result?.contact == call.contact
-    } else {
-      (old book).calls.has(call)
+    (old book).calls.has(call) and not is_named(volunteers, call.volunteer)
+  }
+
+  for volunteer in volunteers {
+    if book.call_of(volunteer.name) is not none {
+      book.report(volunteer.name, :unfinished, now) catch _ { panic("the volunteer has a call") }
     }
+  }
+}
+
+fn ask(edit book: Book, volunteer: Volunteer, now: Moment) -> NextCall? {
+  proved require book.call_of(volunteer.name) is none
+  claim book.records == (old book).records
+  claim book.promises == (old book).promises and identical(book.stopped, (old book).stopped)
+  claim if result is some(call) {
+    book.calls == (old book).calls + [Call { volunteer: volunteer.name, contact: call.contact }]
+  } else {
+    book.calls == (old book).calls
   }
 
   claim if result is some(call) {
     is_on_file((old book).records, call.contact)
       and not (old book).is_stopped(call.contact)
-      and not (old book).is_with_another(call.contact, volunteer.name)
+      and not (old book).is_on_a_call(call.contact)
       and volunteer.languages.has(call.language)
-      and book.calls.has(Call { volunteer: volunteer.name, contact: call.contact })
   }
 
   claim every promise in (old book).promises {
     if promise.callback.due <= now
         and volunteer.languages.has(promise.callback.language)
         and not (old book).is_stopped(promise.contact)
-        and not (old book).is_with_another(promise.contact, volunteer.name) {
+        and not (old book).is_on_a_call(promise.contact) {
       result is some(call) and call.due is some(due) and due <= promise.callback.due
     }
   }
 
-  if book.call_of(volunteer.name) is not none {
-    book.report(volunteer.name, :unfinished, now) catch _ { panic("the volunteer has a call") }
-  }
-
   choice = try selection.choose(book, volunteer, now)
 
-  // allow(slow-guard): It searches the open calls, as the top of this function already has.
+  // allow(slow-guard): It searches the open calls, as choosing already has.
   book.start_call(volunteer.name, choice.contact())
   match choice {
     :callback(Promise { contact, callback }) => NextCall {

@@ -35,16 +35,25 @@ test "someone who is owed two callbacks after a merge is only on the list once" 
 test "asking closes the volunteer's own call, which cools its household off from then" {
   var book = Book(street())
   book.start_call("Ann", tom)
-  expect whom(book, [ann, ben, cruz], 24 * 60) == [kim, omar, none]
+  expect whom(book, each([ann, ben, cruz], [ben, cruz, ann]), 24 * 60) == [kim, omar, none]
 }
 
-test "an unreported call holds its household until its own volunteer has asked" {
+test "an unreported call holds its household unless its volunteer is on the list" {
   var book = Book(street())
   ring(edit book, omar, call_back(30, "Spanish"))
   book.start_call("Ann", omar)
   expect whom(book, [cruz], 24 * 60) == [rosa]
-  expect whom(book, [cruz, ann], 24 * 60) == [rosa, kim]
+  expect whom(book, [cruz, ann], 24 * 60) == [omar, rosa]
   expect whom(book, [ann, cruz], 24 * 60) == [rosa, omar]
+}
+
+test "a household with two open calls is held until both volunteers are on the list" {
+  var book = Book(street())
+  ring(edit book, omar, call_back(30, "Spanish"))
+  book.start_call("Ann", omar)
+  book.start_call("Ben", omar)
+  expect whom(book, [cruz, ann], 24 * 60) == [rosa, kim]
+  expect whom(book, [cruz, ann, ben], 24 * 60) == [omar, rosa, kim]
 }
 
 test "a request not to be called covers a merged household, and outranks its callback" {
