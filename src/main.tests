@@ -1333,3 +1333,54 @@ test "the call of a volunteer who isn't named still holds its household" {
 
     """
 }
+
+fn warning(volunteer: Str, language: Str) -> Text {
+  "who-next: warning: {volunteer}'s language \"{language}\" is on no contact and no call_back line"
+}
+
+test "a mistyped language gets a warning, and the list and the exit code stay the same" {
+  contacts = """
+    id,first_name,last_name,phone,language
+    V1,Rosa,Diaz,202-555-0100,English
+    V2,Tom,Lee,202-555-0101,English
+
+    """
+
+  log = """
+    time,event,volunteer,record,language,due,into
+    2027-01-05 18:00,asks,Ann,V1,English,,
+    2027-01-05 18:03,call_back,Ann,V1,Spanish,2027-01-06 18:30,
+
+    """
+
+  volunteers: List<Str> = ["Cruz:English+spanish"]
+  expect next_exit_code(contacts, log, volunteers, "2027-01-06 18:30") == 0
+  expect Stdout.out.utf8_lossy() == """
+    The two versions differed on 0 of 1 requests for a number.
+    How often each version                             log  old  new
+      rings a household that asked not to be called      0    0    0
+      rings a household that's with another volunteer    0    0    0
+      passes over a callback that's due                  0    0    0
+      rings someone in a language they don't speak       0    0    0
+      rings a household that's waiting for a callback    0    0    0
+      rings a household that's cooling off               0    0    0
+
+    Calls made after a request not to be called:
+      none
+
+    Callbacks still owed:
+      Rosa Diaz #V1, 202-555-0100, in Spanish, due 2027-01-06 18:30
+
+    Who gets called next, at 2027-01-06 18:30:
+      Cruz: Tom Lee #V2, 202-555-0101, in English
+
+    """
+  expect Log.lines == [warning("Cruz", "spanish")]
+}
+
+test "a warning shows a language's stray spaces" {
+  volunteers: List<Str> = ["Cruz:English + Spanish"]
+  expect next_exit_code(three_contacts, one_promise, volunteers, "2027-01-06 18:30") == 0
+  expect Stdout.out.ends_with("  Cruz: nobody\n")
+  expect Log.lines == [warning("Cruz", "English "), warning("Cruz", " Spanish")]
+}
