@@ -1384,3 +1384,45 @@ test "a warning shows a language's stray spaces" {
   expect Stdout.out.ends_with("  Cruz: nobody\n")
   expect Log.lines == [warning("Cruz", "English "), warning("Cruz", " Spanish")]
 }
+
+table Typed | text: Str {
+  english   | "English"
+  spanish   | "Spanish"
+  lowercase | "spanish"
+  padded    | " Spanish"
+  cut_short | "Span"
+}
+
+// Ann's `asks` lines have every spelling, which doesn't count. Each callback settles the one
+// before.
+test "each volunteer is warned once of each language that nobody has needed, and of no other" (
+  first_row: Typed,
+  other_rows: List<Typed>,
+  promised: List<Typed>,
+  typed: List<(Typed, List<Typed>)>,
+) {
+  if typed.is_empty() { return }
+  filed = [first_row] + other_rows
+  var contacts = "{contact_file.header}\n", log = "{call_log.header}\n"
+  for id, language in filed { contacts += "V{id},Al,Wu,202-555-0100,{language.text}\n" }
+  for language in promised {
+    log += "2027-01-05 18:00,asks,Ann,V0,{Typed.all.map(spoken => spoken.text).join("+")},,\n"
+    log += "2027-01-05 18:00,call_back,Ann,V0,{language.text},2027-01-06 18:00,\n"
+  }
+
+  for id in 1..filed.size { log += "2027-01-05 19:00,merge,,V{id},,,V0\n" }
+
+  var volunteers = List<Text>(), expected = List<Text>()
+  for position, (first, others) in typed {
+    languages = [first] + others
+    volunteers.push("Eve {position}:{languages.map(language => language.text).join("+")}")
+    for language in Set.of(languages) {
+      if not (filed + promised).has(language) {
+        expected.push(warning("Eve {position}", language.text))
+      }
+    }
+  }
+
+  expect next_exit_code(contacts, log, volunteers.map(entry => entry[..]), "2027-01-06 18:00") == 0
+  expect Log.lines == expected
+}

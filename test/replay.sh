@@ -38,6 +38,13 @@ test "$(head -n 200 next | grep -c '#V[0-9]*2, .*, for a callback in Somali, ')"
 test "$(tail -n 100 next | grep -c ', in English$')" = 100
 test "$(cut -d , -f 2 next | sort -u | wc -l)" = 300
 
+# A warning is one line, and comes after the list.
+head -n 1 log.csv > empty.csv
+"$PROGRAM" --contacts contacts.csv --log empty.csv --next "$(printf 'Ann:English+Eng\nlish')" \
+  --at '2027-02-01 18:00' > both 2>&1
+tail -n 2 both | head -n 1 | grep -q '^  Ann: Al Wu #V0, '
+tail -n 1 both | grep -q "^who-next: warning: Ann's language \"Eng.*lish\" "
+
 expect_refusal() {
   code=0
   "$PROGRAM" "$@" > out 2> err || code=$?
