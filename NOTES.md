@@ -15,7 +15,7 @@ Rules 1 to 8 are for the new selection, and 9 to 15 for a replay. Rules 1 to 5 a
 8. What I tell a volunteer is never lost because my record was merged during the call.
 9. Every logged call to my household after one of us asked not to be called is listed, whichever record, number or spelling it used.
 10. Every callback that I'm still owed is listed, unless my household has asked not to be called.
-11. Asking who's next changes nothing else that's printed, so the counts and the callbacks still owed stay the same.
+11. Asking who's next changes nothing else on standard output, so the counts and the callbacks still owed stay the same.
 12. I'm never on the list of who gets called next after anyone in my household has asked not to be called.
 13. No log that I name is silently ignored.
 14. While my callback is due, no volunteer who speaks its language is listed for a fresh call, unless my household has asked not to be called, is on an earlier line, or is with a volunteer who isn't named.
@@ -46,4 +46,5 @@ Rules 1 to 8 are for the new selection, and 9 to 15 for a replay. Rules 1 to 5 a
 - A record that has two promises after a merge is listed once for each.
 - Closing a `--next` volunteer's unreported call cools its household off from `--at`, so on that list it can only get a due callback.
 - A `--next` name is matched exactly with the log's volunteers, and needn't be one of them. An unreported call of someone who isn't named still holds its household, however much later `--at` is.
+- The warnings about languages are in the order given. A language that one volunteer repeats gets one warning. A merged-away row or a settled callback is enough to avoid one, but an `asks` line isn't.
 - If the log has no lines, `--at` may be any real time.

@@ -101,7 +101,13 @@ First, everyone named has their unreported call closed, at that time. Then they 
 one after another, in the order given, so no two get the same household and all can dial at once. The
 call of a volunteer who isn't named still holds its household, so end the log with `close` if the
 evening is over. A fresh call shows the language that the person last asked for, or else the one on
-file. The old queue isn't asked, and nothing else that's printed changes.
+file. The old queue isn't asked, and the rest of standard output doesn't change.
+
+Languages match exactly. For each of a volunteer's languages that's on no row of the contact file and
+no `call_back` line, a warning follows the list, on standard error. It changes neither the list nor the
+exit code, since a volunteer may really speak a language that nobody needs.
+
+    who-next: warning: Dao's language "Somali" is on no contact and no call_back line
 
 It exits with 2 and names the option if one of the two comes without the other or without both files,
 if a `--next` has no colon, an empty name or language or a name that's already used, or if the time
@@ -182,8 +188,8 @@ and options, handing what was read to the proved code, and printing its answers 
   callback that's at least as overdue, unless the household has asked not to be called, is on an
   earlier line, or is with a volunteer who isn't named. That the person on the line is really owed that
   callback is only tested.
-- Asking changes nothing else that's printed. It's proved that the list is worked out last and without
-  the old queue, but that the rest of the output stays the same is only tested.
+- Asking changes nothing else on standard output. It's proved that the list is worked out last and
+  without the old queue, but that the rest of the output stays the same is only tested.
 - Only tested, against the model on generated logs: that a line's language and due time are that
   person's, who gets a fresh call (so that nobody gets one while cooling off or waiting for a callback),
   and that no volunteer is sent away needlessly.
@@ -201,6 +207,7 @@ and options, handing what was read to the proved code, and printing its answers 
   (src/model.tests) on generated steps and on whole evenings. The model does cover those three.
 - Reading and checking the two files, including which record a merged-away id stands for. Generated
   logs are written as CSV and replayed, and both lists are compared with the model's.
+- That a repeated option is refused, and which of a volunteer's languages get a warning.
 - That each household is shown with its whole history, the summary's counts, and all that's printed.
 - That every number that can be dialed is accepted, and that no two invented volunteers have the same
   name.

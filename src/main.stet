@@ -160,6 +160,13 @@ fn run_replay(file: ContactFile, steps: [Step], tonight: Roster?) -> Tally {
     }
   })
 
+  if tonight is some(given) {
+    for (name, language) in given.unknown_languages(file.contacts, steps) {
+      warning = "{name}'s language \"{language}\" is on no contact and no call_back line"
+      Log.line("who-next: warning: {system.unquoted_line(warning)}")
+    }
+  }
+
   totals
 }
 

@@ -1,6 +1,6 @@
 // Reads --next and --at: who is about to sit down, and when.
 import ./call_log { Step }
-import ./campaign { Volunteer, have_different_names }
+import ./campaign { Contact, Language, Volunteer, have_different_names }
 import ./wall_clock
 
 // The volunteers are in the order given.
@@ -49,4 +49,23 @@ pub fn Roster.check_is_after(self, log: [Step]) {
       reason: "--at is before the log's last line, at {wall_clock.format(latest.at)}",
     }
   }
+}
+
+// Returns each volunteer's name with each of their languages that's on no contact and no callback,
+// since it may be mistyped.
+pub fn Roster.unknown_languages(self, contacts: [Contact], log: [Step]) -> List<(Text, Language)> {
+  var known = Set<Language>()
+  for contact in contacts { known.add(contact.language) }
+  for step in log {
+    if step.action is :reports(_, :call_back(callback)) { known.add(callback.language) }
+  }
+
+  var unknown = List<(Text, Language)>()
+  for volunteer in @volunteers {
+    for language in Set.of(volunteer.languages) {
+      if not known.has(language) { unknown.push((volunteer.name, language)) }
+    }
+  }
+
+  unknown
 }
