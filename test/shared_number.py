@@ -76,6 +76,20 @@ def cases():
         (nameless, log(["write_in,,V0,,,"], range(2000, 2500))),
     )
 
+    # Whatever keeps a large family from being rung, and wherever in it that is, it costs little.
+    for title, events in [
+        ("writes in", ["write_in,,{id},,,"]),
+        ("is on a call", ["asks,Ben,{id},English,,"]),
+        ("has just talked", ["asks,Ben,{id},English,,", "talked,Ben,{id},,,"]),
+        ("is owed a callback", ["asks,Ben,{id},English,,", "call_back,Ben,{id},English,2027-02-01 18:00,"]),
+    ]:
+        calls = log([event.format(id="V9999") for event in events], range(10_000, 10_050))
+        yield (
+            f"the last of 10,000 with no name {title}",
+            (contacts(50_000, lambda i: i < 10_000, is_nameless=True), calls),
+            (contacts(50_000, lambda i: False, is_nameless=False), calls),
+        )
+
 
 results = [keeps_up(*case) for case in cases()]
 sys.exit(0 if all(results) else 1)
