@@ -14,46 +14,51 @@ pub data Entry { at: Moment, contact: ContactId, event: Event }
 // Its members are in the file's order, including any merged away, and its entries in time order.
 pub data Household { members: List<ContactId>, entries: List<Entry> }
 
+// Who is in a household, in no order, and where their entries are, in time order.
+data Group { members: List<ContactId> = [], positions: List<Int> = [] }
+
 pub type History {
   pub readonly contacts: List<Contact>,
   entries: List<Entry> = [],
-  positions: List<List<Int>>,    // Where each contact's entries are.
-  links: List<List<ContactId>>,  // Each contact's links, by a shared number or a merge.
+  groups: List<Group>,  // One that a merge has joined to another is left empty.
+  group_of: List<Int>,  // Each contact's.
 }
 
 pub fn History.new(take contacts: List<Contact>) -> History {
-  size = contacts.size
-  var history = History { contacts, positions: List.filled(size, []), links: List.filled(size, []) }
-  var first_on_number = Map<Number, ContactId>()
-  for id in 0..size {
-    first = first_on_number.get_or_insert(history.contacts[id].number(), id)
-    if first != id { history.link(first, id) }
+  var groups = List<Group>(), group_of = List<Int>(), on_number = Map<Number, Int>()
+  for id, contact in contacts {
+    group = on_number.get_or_insert(contact.number(), groups.size)
+    if group == groups.size { groups.push(Group {}) }
+    groups[group].members.push(id)
+    group_of.push(group)
   }
 
-  history
+  History { contacts, groups, group_of }
 }
 
-fn History.link(edit self, a: ContactId, b: ContactId) {
-  @links[a].push(b)
-  @links[b].push(a)
+// The smaller group is the one that moves, since thousands may share a stand-in number.
+fn History.join(edit self, a: Int, b: Int) {
+  if a == b { return }
+  (from, to) = if @groups[a].members.size < @groups[b].members.size { (a, b) } else { (b, a) }
+  moved = replace(edit @groups[from], Group {})
+  for member in moved.members { @group_of[member] = to }
+  edit joined = @groups[to]
+  joined.members.extend(moved.members)
+  joined.positions.extend(moved.positions)
+  joined.positions.sort()
 }
 
 pub fn History.add(edit self, take entry: Entry) {
-  if entry.event is :merged_into(kept) { @link(entry.contact, kept) }
-  @positions[entry.contact].push(@entries.size)
+  if entry.event is :merged_into(kept) { @join(@group_of[entry.contact], @group_of[kept]) }
+  @groups[@group_of[entry.contact]].positions.push(@entries.size)
   @entries.push(entry)
 }
 
-pub fn History.household_of(self, contact: ContactId) -> Household {
-  var members: List<ContactId> = [contact], unvisited: List<ContactId> = [contact]
-  while unvisited.pop() is some(member) {
-    for other in @links[member] {
-      if members.has(other) { continue }
-      members.push(other)
-      unvisited.push(other)
-    }
-  }
+// Returns the whole household's entries, in time order, without going through its members.
+pub fn History.entries_of(self, contact: ContactId) -> List<Entry> {
+  @groups[@group_of[contact]].positions.map(position => @entries[position])
+}
 
-  positions = members.flat_map(member => @positions[member]).sorted()
-  Household { members: members.sorted(), entries: positions.map(position => @entries[position]) }
+pub fn History.household_of(self, contact: ContactId) -> Household {
+  Household { members: @groups[@group_of[contact]].members.sorted(), entries: @entries_of(contact) }
 }

@@ -18,3 +18,16 @@ test "merges join households, even through a record that's gone" {
   history.add(Entry { at: at(0), contact: kim, event: :merged_into(omar) })
   expect history.household_of(omar).members.size == 6
 }
+
+test "a merge keeps both households' entries in order, whichever is larger" {
+  var history = History(street())
+  for contact in [omar, tom, omar, luis] {
+    history.add(Entry { at: at(0), contact, event: :wrote_in })
+  }
+
+  (dropped, kept) = each((omar, rosa), (rosa, omar))
+  history.add(Entry { at: at(0), contact: dropped, event: :merged_into(kept) })
+  household = history.household_of(each(tom, omar))
+  expect household.members == [rosa, luis, tom, omar]
+  expect household.entries.map(entry => entry.contact) == [omar, tom, omar, luis, dropped]
+}

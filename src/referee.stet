@@ -1,7 +1,7 @@
 // Judges a choice by either queue, from the history alone. It states the rules a second time on
 // purpose: if it shared them with the book or the selection, it would share their mistakes.
 import ./campaign { Callback, ContactId, Language, Outcome, Volunteer }
-import ./history { Entry, History, Household }
+import ./history { Entry, History }
 
 pub table Rule    | breach: Str {
   do_not_call     | "rings a household that asked not to be called"
@@ -26,9 +26,9 @@ data Standing {
   last_asked_for: Map<ContactId, Owed> = Map(),
 }
 
-fn Standing.of(household: Household) -> Standing {
+fn Standing.of(entries: [Entry]) -> Standing {
   var standing = Standing {}
-  for entry in household.entries { standing.replay(entry) }
+  for entry in entries { standing.replay(entry) }
   standing
 }
 
@@ -86,7 +86,7 @@ pub fn Referee.new(take history: History) -> Referee { Referee { history } }
 pub fn Referee.witness(edit self, take entry: Entry) {
   contact = entry.contact
   @history.add(entry)
-  standing = Standing.of(@history.household_of(contact))
+  standing = Standing.of(@history.entries_of(contact))
   if standing.owed.is_empty() or standing.request is not none {
     _ = @maybe_owed.swap_remove(contact)
   } else {
@@ -97,8 +97,8 @@ pub fn Referee.witness(edit self, take entry: Entry) {
 // Returns the rules that the choice would break. A choice of none sends the volunteer away.
 pub fn Referee.judge(self, choice: ContactId?, volunteer: Volunteer, now: Moment) -> List<Fault> {
   contact = choice else return @passed_over(volunteer, now)
-  household = @history.household_of(contact)
-  standing = Standing.of(household)
+  entries = @history.entries_of(contact)
+  standing = Standing.of(entries)
 
   var faults = fault_from(:do_not_call, standing.request)
   faults += fault_from(:one_volunteer, standing.open_calls.first())
@@ -115,17 +115,14 @@ pub fn Referee.judge(self, choice: ContactId?, volunteer: Volunteer, now: Moment
   }
 
   faults += fault_from(:promised_time, standing.owed.first()?.entry)
-  faults + fault_from(
-    :cooling_off,
-    household.entries.last_where(entry => is_cooling_off_from(entry, now)),
-  )
+  faults + fault_from(:cooling_off, entries.last_where(entry => is_cooling_off_from(entry, now)))
 }
 
 // Returns a fault for the longest overdue callback that this volunteer could make, if there is one.
 fn Referee.passed_over(self, volunteer: Volunteer, now: Moment) -> List<Fault> {
   var due = List<Owed>()
   for contact in @maybe_owed {
-    standing = Standing.of(@history.household_of(contact))
+    standing = Standing.of(@history.entries_of(contact))
     if standing.request is none and standing.open_calls.is_empty() {
       due += standing.owed.filter(owed => owed.is_due_for(volunteer, now))
     }
