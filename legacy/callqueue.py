@@ -20,7 +20,7 @@ class Attempt:
     result: str
 
 
-@dataclass
+@dataclass(eq=False)  # A record only equals itself, so it's quick to find in a large family.
 class Record:
     id: int
     first_name: str
@@ -63,11 +63,12 @@ class CallQueue:
     def next_for(self, volunteer, languages, now):
         """Returns the id to ring next, or None. Nothing changes until it's checked out."""
         best = None
+        standings = {}  # By family, so that a large one is looked through once, and not for each member.
         for record in self.records.values():
             if record.language not in languages:
                 continue
             rank = self._rank(record, volunteer, now)
-            if rank is not None and (best is None or rank < best[0]) and self._is_free(record, now):
+            if rank is not None and (best is None or rank < best[0]) and self._is_free(record, now, standings):
                 best = (rank, record.id)
         return None if best is None else best[1]
 
@@ -80,13 +81,19 @@ class CallQueue:
             return (1, record.callback_at) if now - record.callback_at >= wait else None
         return None if record.is_finished() else (2, len(record.attempts))
 
-    def _is_free(self, record, now):
-        family = self.families[record.family_key()]
+    def _is_free(self, record, now, standings):
+        key = record.family_key()
+        standing = standings.get(key)
+        if standing is None:
+            standing = standings[key] = self._standing(self.families[key], now)
+        if standing == "resting":
+            return record.checked_out_at is not None or record.callback_at is not None
+        return standing == "free"
+
+    def _standing(self, family, now):
         if any(member.do_not_call or member.is_out(now) for member in family):
-            return False
-        if record.checked_out_at is not None or record.callback_at is not None:
-            return True
-        return not any(member.is_resting(now) for member in family)
+            return "held"
+        return "resting" if any(member.is_resting(now) for member in family) else "free"
 
     def check_out(self, volunteer, id, now):
         self.records[id].checked_out_at = now

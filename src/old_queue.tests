@@ -62,6 +62,12 @@ test "a callback is saved for whoever promised it, whatever its language" {
   expect queue.choose(cruz, at(39)) == rosa and queue.choose(cruz, at(40)) == omar
 }
 
+test "a resting family gets no fresh call, but does get a callback" {
+  var queue = OldQueue.open(street())
+  queue.ring(luis, call_back(10))
+  expect queue.choose(ann, at(9)) == tom and queue.choose(ann, at(10)) == luis
+}
+
 test "an exception in Python is a failure" {
   var queue = OldQueue.open(street())
   expect queue.report("Ann", :talked, at(0)) fails LibraryError { .. }
