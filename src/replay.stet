@@ -98,10 +98,12 @@ pub fn play<E>(contacts: [Contact], steps: [Step], on_turn: fn(Turn) fails E) ->
   var both = Shadow(OldQueue.open(contacts), none), unwanted_calls = List<Entry>()
   spec first = both.book
   for done, step in steps {
+    // Each unwanted call so far is listed.
     invariant every follow(seen, earlier) returned _ {
       if is_unwanted(seen.book, earlier) { is_listed(unwanted_calls, earlier) }
     }
 
+    // Numbers never change, so the first book can say who shares one.
     invariant has_the_same_numbers(first, both.book)
     invariant every i in 0..done {
       if steps[i].action is :write_in(me) { me < first.records.size and both.book.is_stopped(me) }
