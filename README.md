@@ -228,6 +228,6 @@ Replaying a week's 10,500 requests against 20,000 contacts takes about 70 second
 against a million contacts take 17 seconds and 1 GB. Each `--next` adds about 0.04 seconds at that size.
 
 A replay takes about as long when many contacts share a number, such as a third of 200,000.
-test/shared_number.py checks that such replays take at most twice as long as their twins. But a household
-is printed in full each time it's shown, and each merge of a record on such a number adds a little: with
-60,000 on it, 2,000 merges add about 4 seconds.
+test/shared_number.py checks that it's at most twice as long as without the sharing. But a
+household is printed in full each time it's shown, and each merge of a record on such a number adds a
+little: with 60,000 on it, 2,000 merges add about 4 seconds.
