@@ -6,8 +6,50 @@ import ./old_queue { Legacy }
 import ./referee { Fault }
 import ./shadow { Pick, Turn }
 
-with Env = FakeEnv.new(), Log = FakeLog.new(), Stdout, Console = FakeStdout.new()
-with Fs, Disk, FileInfo, FileControl = FakeDisk.new()
+// `errors` has the lines of standard error.
+pub data Ending { exit_code: u8, output: Text, errors: List<Text> }
+
+// Runs the command on a fresh fake machine. Each file is a name and its contents, and `denied` has
+// the names of those that can't be read.
+pub fn run_command(arguments: [Text], files: [(Text, Text)] = [], denied: [Text] = []) -> Ending {
+  with Env = FakeEnv { arguments }, Log = FakeLog.new(), Stdout, Console = FakeStdout.new() {
+    with Fs, Disk, FileInfo, FileControl = FakeDisk.new() {
+      for (name, contents) in files { Fs.files[name] = copy contents.bytes }
+      Fs.denied = denied
+      exit_code = main()
+      Ending { exit_code, output: Stdout.out.utf8_lossy(), errors: Log.lines }
+    }
+  }
+}
+
+fn words_of(options: Str) -> List<Text> { options.words().map(word => Text(word)) }
+
+const both_files = words_of("--contacts contacts.csv --log log.csv")
+
+// Replays these two files, with any further options.
+fn run_on_files(contacts: Str, log: Str, options: [Text] = [], denied: [Text] = []) -> Ending {
+  run_command(both_files + options, [("contacts.csv", contacts), ("log.csv", log)], denied)
+}
+
+// Each of `volunteers` is the value of one --next.
+fn next_options(volunteers: [Text], time: Str) -> List<Text> {
+  var options = List<Text>()
+  for volunteer in volunteers { options.append(["--next", volunteer]) }
+  options.append(["--at", time])
+  options
+}
+
+// Returns the output of a run that has to succeed.
+fn output_of(ending: Ending) -> Text {
+  expect ending.exit_code == 0
+  ending.output
+}
+
+// Returns the errors of a run that has to be refused, with nothing on standard output.
+fn refusal_of(ending: Ending) -> List<Text> {
+  expect ending.exit_code == 2 and ending.output == ""
+  ending.errors
+}
 
 test "every differing choice is printed, and then the summary" {
   lead = each(Version.all)
@@ -17,11 +59,11 @@ test "every differing choice is printed, and then the summary" {
     if turn.old_pick.contact != turn.new_pick.contact { differences += 1 }
   })
 
-  Env.arguments = "--seed 7 --evenings 2 --households 40 --volunteers 3 --lead {lead.name}".words()
-    .map(word => Text(word))
-  expect main() == 0 and differences > 0
-  expect Stdout.out.utf8_lossy().count(" asks for a number\n") == differences
-  expect Stdout.out.contains("differed on {differences} of {requests} requests")
+  options = words_of("--seed 7 --evenings 2 --households 40 --volunteers 3 --lead {lead.name}")
+  output = output_of(run_command(options))
+  expect differences > 0
+  expect output.count(" asks for a number\n") == differences
+  expect output.contains("differed on {differences} of {requests} requests")
 }
 
 test "the output is each request's description, in order, and then the summary of them all" {
@@ -32,8 +74,7 @@ test "the output is each request's description, in order, and then the summary o
     totals.add(turn)
   })
 
-  expect main() == 0
-  expect Stdout.out.utf8_lossy() == expected + totals.summary()
+  expect output_of(run_command([])) == expected + totals.summary()
 }
 
 test "a number that's out of range is refused" {
@@ -46,38 +87,42 @@ test "a number that's out of range is refused" {
     ("--lead", "both"),
   )
 
-  Env.arguments = [option, value]
-  expect main() == 2 and Stdout.out == ""
+  expect refusal_of(run_command([option, value]))[0].contains(option)
 }
 
 test "a wrong answer from the old queue ends the run" {
   Legacy.choose.answer_next(1_000_000)
-  expect main() == 3
-  expect Log.lines
+  ending = run_command([])
+  expect ending.exit_code == 3
+  expect ending.errors
     == ["who-next: the old queue can't be followed: it chose a record that isn't on file"]
 }
 
 test "so does a record that has no number" {
   Legacy.contacts.answer_next(contacts_of([("Al", "Wu", "none")]))
-  expect main() == 3 and Log.lines == ["who-next: record #0 has no ten-digit phone number"]
+  ending = run_command([])
+  expect ending.exit_code == 3
+  expect ending.errors == ["who-next: record #0 has no ten-digit phone number"]
 }
 
 test "so do records that differ when an evening closes" {
-  Env.arguments = ["--households", "1"]
   Legacy.contacts.answer_next(street()[..1])
   Legacy.contacts.answer_next([])
-  expect main() == 3
-  expect Log.lines == [
+  ending = run_command(["--households", "1"])
+  expect ending.exit_code == 3
+  expect ending.errors == [
     "who-next: the old queue can't be followed: its records are no longer the ones that it began with",
   ]
 }
 
 test "so does an exception in Python" {
   Legacy.report.answer_next(LibraryError { message: "KeyError" })
-  expect main() == 3 and Log.lines == ["who-next: the old queue failed: KeyError"]
+  ending = run_command([])
+  expect ending.exit_code == 3
+  expect ending.errors == ["who-next: the old queue failed: KeyError"]
 }
 
-test "a fault in the new selection would exit with 1" {
+test "a fault in the new selection would exit with 1" with Log = FakeLog.new() {
   wrong = Pick { contact: rosa, faults: [Fault { rule: :language, evidence: none }] }
   var totals = Tally()
   totals.add(Turn {
@@ -93,14 +138,9 @@ test "a fault in the new selection would exit with 1" {
   expect exit_code(totals) == 1 and Log.lines == ["who-next: the new selection broke a rule"]
 }
 
-fn output_of(arguments: Str) -> Text {
-  Env.arguments = arguments.words().map(word => Text(word))
-  expect main() == 0
-  Stdout.out.utf8_lossy()
-}
-
 test "a person who is on a call isn't handed out on their second number once it's merged" {
-  expect output_of("--seed 842 --evenings 1 --households 2 --volunteers 2 --lead new") == """
+  options = words_of("--seed 842 --evenings 1 --households 2 --volunteers 2 --lead new")
+  expect output_of(run_command(options)) == """
     day 1 18:02  Ann (English) asks for a number
       old: Nia Lee #2
            WRONG: rings a household that's with another volunteer (see Nia Lee #1, day 1 18:00)
@@ -123,7 +163,8 @@ test "a person who is on a call isn't handed out on their second number once it'
 }
 
 test "a merge within one household is made during its call" {
-  expect output_of("--seed 249 --evenings 1 --households 3 --volunteers 2 --lead new") == """
+  options = words_of("--seed 249 --evenings 1 --households 3 --volunteers 2 --lead new")
+  expect output_of(run_command(options)) == """
     day 1 18:07  Ann (English) asks for a number
       old: Zoe Young #2
            WRONG: rings a household that's with another volunteer (see Zoe Young #1, day 1 18:00)
@@ -146,7 +187,8 @@ test "a merge within one household is made during its call" {
 }
 
 test "a callback that's promised to a record that was merged away is owed to the one that's kept" {
-  expect output_of("--seed 4359 --evenings 1 --households 3 --volunteers 2 --lead new") == """
+  options = words_of("--seed 4359 --evenings 1 --households 3 --volunteers 2 --lead new")
+  expect output_of(run_command(options)) == """
     day 1 18:25  Cruz (English, Spanish) asks for a number
       old: nobody
            WRONG: passes over a callback that's due (see Omar Vu #5, day 1 18:05)
@@ -170,7 +212,8 @@ test "a callback that's promised to a record that was merged away is owed to the
 }
 
 test "a call that's closed with no report names the record that's kept" {
-  expect output_of("--seed 2051 --evenings 1 --households 1 --volunteers 3 --lead new") == """
+  options = words_of("--seed 2051 --evenings 1 --households 1 --volunteers 3 --lead new")
+  expect output_of(run_command(options)) == """
     day 1 18:15  Ben (English) asks for a number
       old: Luis Silva #0
            WRONG: rings a household that's with another volunteer (see Luis Silva #0, day 1 18:00)
@@ -210,7 +253,8 @@ test "a call that's closed with no report names the record that's kept" {
 }
 
 test "a merge waits while both households are on a call, and is made when one is free" {
-  expect output_of("--seed 1019 --evenings 1 --households 1 --volunteers 2 --lead new") == """
+  options = words_of("--seed 1019 --evenings 1 --households 1 --volunteers 2 --lead new")
+  expect output_of(run_command(options)) == """
     day 1 18:27  Cruz (English, Spanish) asks for a number
       old: Sam Marsh #0
            WRONG: rings a household that's with another volunteer (see Sam Marsh #0, day 1 18:00)
@@ -236,7 +280,8 @@ test "a merge waits while both households are on a call, and is made when one is
 }
 
 test "a request on a call to a record that was merged away counts while the old queue leads" {
-  expect output_of("--seed 5003 --evenings 1 --households 3 --volunteers 3 --lead old") == """
+  options = words_of("--seed 5003 --evenings 1 --households 3 --volunteers 3 --lead old")
+  expect output_of(run_command(options)) == """
     day 1 18:02  Cruz (English, Spanish) asks for a number
       old: Sam Marsh #3
            WRONG: rings a household that's with another volunteer (see Ivan Diaz #2, day 1 18:00)
@@ -274,7 +319,8 @@ test "a request on a call to a record that was merged away counts while the old 
 }
 
 test "a merge can join a household that an earlier merge made" {
-  expect output_of("--seed 533 --evenings 1 --households 3 --volunteers 3 --lead old") == """
+  options = words_of("--seed 533 --evenings 1 --households 3 --volunteers 3 --lead old")
+  expect output_of(run_command(options)) == """
     day 1 19:11  Cruz (English, Spanish) asks for a number
       old: Minh Park #1
            WRONG: rings a household that's cooling off (see Nia Park #3, day 1 18:11)
@@ -307,7 +353,8 @@ test "a merge can join a household that an earlier merge made" {
 }
 
 test "a request to the office is shown at the minute that it came" {
-  expect output_of("--seed 2385 --evenings 1 --households 2 --volunteers 1 --lead new") == """
+  options = words_of("--seed 2385 --evenings 1 --households 2 --volunteers 1 --lead new")
+  expect output_of(run_command(options)) == """
     day 1 19:15  Ann (English) asks for a number
       old: Hugo Park #6
            WRONG: rings a household that asked not to be called (see Sam Okafor #5, day 1 18:02)
@@ -358,17 +405,8 @@ test "a request to the office is shown at the minute that it came" {
 
 const one_contact = "{contact_file.header}\nV1,Rosa,Diaz,202-555-0100,English\n"
 
-fn replay_exit_code(contacts: Str, log: Str, other_options: Str = "") -> u8 {
-  Fs.files["contacts.csv"] = copy contacts.bytes
-  Fs.files["log.csv"] = copy log.bytes
-  Env.arguments =
-    "--contacts contacts.csv --log log.csv {other_options}".words().map(word => Text(word))
-  main()
-}
-
 test "a log with no lines still has its column and both lists" {
-  expect replay_exit_code(each(one_contact, contact_file.header), call_log.header) == 0
-  expect Stdout.out.utf8_lossy() == """
+  expect output_of(run_on_files(each(one_contact, contact_file.header), call_log.header)) == """
     The two versions differed on 0 of 0 requests for a number.
     How often each version                             log  old  new
       rings a household that asked not to be called      0    0    0
@@ -388,33 +426,31 @@ test "a log with no lines still has its column and both lists" {
 }
 
 test "the two files need each other" {
-  Env.arguments = [each("--contacts", "--log"), "file.csv"]
-  expect main() == 2 and Stdout.out == ""
-  expect Log.lines[0].contains("--contacts and --log need each other")
+  errors = refusal_of(run_command([each("--contacts", "--log"), "file.csv"]))
+  expect errors[0].contains("--contacts and --log need each other")
 }
 
 test "they go with no other option, even at its default" {
   option = each("--seed 1", "--evenings 3", "--households 120", "--volunteers 4", "--lead old")
-  expect replay_exit_code(one_contact, call_log.header, option) == 2 and Stdout.out == ""
-  expect Log.lines[0].contains("--contacts and --log go with no other option")
+  errors = refusal_of(run_on_files(one_contact, call_log.header, words_of(option)))
+  expect errors[0].contains("--contacts and --log go with no other option")
 }
 
 test "a file that can't be read is named" {
   name = each("contacts.csv", "log.csv")
-  Fs.denied = [name]
-  expect replay_exit_code(one_contact, call_log.header) == 2 and Stdout.out == ""
-  expect Log.lines == ["who-next: {name}: access is denied"]
+  expect refusal_of(run_on_files(one_contact, call_log.header, denied: [name]))
+    == ["who-next: {name}: access is denied"]
 }
 
 test "a wrong header is line 1, and the log isn't checked until the contacts are good" {
-  expect replay_exit_code(call_log.header, contact_file.header) == 2 and Stdout.out == ""
-  expect Log.lines == ["who-next: contacts.csv: line 1: the header has to be {contact_file.header}"]
+  expect refusal_of(run_on_files(call_log.header, contact_file.header))
+    == ["who-next: contacts.csv: line 1: the header has to be {contact_file.header}"]
 }
 
 test "an exception in Python ends a replay before its lists" {
   Legacy.stop_calling.answer_next(LibraryError { message: "KeyError" })
-  expect replay_exit_code(one_contact, "{call_log.header}\n2027-01-05 18:00,write_in,,V1,,,") == 3
-  expect Stdout.out == ""
+  ending = run_on_files(one_contact, "{call_log.header}\n2027-01-05 18:00,write_in,,V1,,,")
+  expect ending.exit_code == 3 and ending.output == ""
 }
 
 test "a callback in any language is owed after the evening closes" {
@@ -436,8 +472,7 @@ test "a callback in any language is owed after the evening closes" {
 
     """
 
-  expect replay_exit_code(contacts, log) == 0
-  expect Stdout.out.utf8_lossy() == """
+  expect output_of(run_on_files(contacts, log)) == """
     The two versions differed on 0 of 2 requests for a number.
     How often each version                             log  old  new
       rings a household that asked not to be called      0    0    0
@@ -475,8 +510,7 @@ test "a call to a housemate's spelling of a stopped number is listed, and its ca
 
     """
 
-  expect replay_exit_code(contacts, log) == 0
-  expect Stdout.out.utf8_lossy() == """
+  expect output_of(run_on_files(contacts, log)) == """
     2027-01-06 18:00  Ann (English) asks for a number
       log: Luis Ortiz #V2
            WRONG: rings a household that asked not to be called (see Rosa Diaz #V1, 2027-01-05 19:00)
@@ -531,8 +565,7 @@ test "a request follows a chain of merges, and a merged-away id is printed as th
 
     """
 
-  expect replay_exit_code(contacts, log) == 0
-  expect Stdout.out.utf8_lossy() == """
+  expect output_of(run_on_files(contacts, log)) == """
     2027-01-06 18:00  Ben (English) asks for a number
       log: Omar Ali #D
            WRONG: rings a household that asked not to be called (see Kim Park #A, 2027-01-05 18:02)
@@ -604,8 +637,7 @@ test "a logged merge of two households on a call is made at once, and both calls
 
     """
 
-  expect replay_exit_code(contacts, log) == 0
-  expect Stdout.out.utf8_lossy() == """
+  expect output_of(run_on_files(contacts, log)) == """
     2027-01-05 18:02  Cruz (English, Spanish) asks for a number
       log: Nia Lee #2
            WRONG: rings a household that's with another volunteer (see Nia Lee #1, 2027-01-05 18:00)
@@ -667,8 +699,7 @@ test "a callback is owed while its call is open, and a tie goes to the earlier p
 
     """
 
-  expect replay_exit_code(contacts, log) == 0
-  expect Stdout.out.utf8_lossy() == """
+  expect output_of(run_on_files(contacts, log)) == """
     2027-01-05 18:30  Faduma (Somali, English) asks for a number
       log: nobody
            WRONG: passes over a callback that's due (see Hodan Ali #V1, 2027-01-05 18:02)
@@ -731,8 +762,7 @@ test "files are read as a spreadsheet saves them, and a replay runs into the new
 
     """
 
-  expect replay_exit_code(as_saved_on_windows(contacts), as_saved_on_windows(log)) == 0
-  expect Stdout.out.utf8_lossy() == """
+  expect output_of(run_on_files(as_saved_on_windows(contacts), as_saved_on_windows(log))) == """
     2027-12-31 21:24  Cruz (English) asks for a number
       log: José Reyes, Jr. #T-7
            WRONG: rings someone in a language they don't speak
@@ -786,8 +816,7 @@ test "every bad contact is reported" {
 
     """
 
-  expect replay_exit_code(contacts, log) == 2 and Stdout.out == ""
-  expect Log.lines == [
+  expect refusal_of(run_on_files(contacts, log)) == [
     `who-next: contacts.csv: line 3: the id "V1" is already used`,
     `who-next: contacts.csv: line 4: the phone "555-0100 x123" has to be ten digits, which may follow a 1, with only spaces and +-.()`,
   ]
@@ -810,24 +839,8 @@ test "a report of a call that was given up is a bad line, and nothing is printed
 
     """
 
-  expect replay_exit_code(contacts, log) == 2 and Stdout.out == ""
-  expect Log.lines == [`who-next: log.csv: line 5: "Ann" has no open call to "V1"`]
-}
-
-// Each of `volunteers` is the value of one --next.
-fn next_options(volunteers: [Str], time: Str) -> List<Text> {
-  var options = List<Text>()
-  for volunteer in volunteers { options.append(["--next", volunteer]) }
-  options.append(["--at", time])
-  options
-}
-
-fn next_exit_code(contacts: Str, log: Str, volunteers: [Str], time: Str) -> u8 {
-  Fs.files["contacts.csv"] = copy contacts.bytes
-  Fs.files["log.csv"] = copy log.bytes
-  Env.arguments = ["--contacts", "contacts.csv", "--log", "log.csv"]
-  Env.arguments.append(next_options(volunteers, time))
-  main()
+  expect refusal_of(run_on_files(contacts, log))
+    == [`who-next: log.csv: line 5: "Ann" has no open call to "V1"`]
 }
 
 test "the next calls are only added to the end, and the old queue hears nothing of them" {
@@ -851,14 +864,14 @@ test "the next calls are only added to the end, and the old queue hears nothing 
 
     """
 
-  expect replay_exit_code(contacts, log) == 0
-  without = Stdout.out.utf8_lossy()
+  without = output_of(run_on_files(contacts, log))
   heard = (Legacy.choose.calls.size, Legacy.start_call.calls.size, Legacy.report.calls.size)
 
-  Stdout.out.clear()
-  volunteers: List<Str> = ["Cruz:Spanish", "Ann:English", "Ben:English", "Dao:English+Spanish"]
-  expect next_exit_code(contacts, log, volunteers, "2027-01-06 18:00") == 0
-  expect Stdout.out.utf8_lossy() == without + """
+  tonight = next_options(
+    ["Cruz:Spanish", "Ann:English", "Ben:English", "Dao:English+Spanish"],
+    "2027-01-06 18:00",
+  )
+  expect output_of(run_on_files(contacts, log, tonight)) == without + """
 
     Who gets called next, at 2027-01-06 18:00:
       Cruz: Rosa Diaz #V1, 202-555-0100, for a callback in Spanish, due 2027-01-05 18:30
@@ -872,42 +885,36 @@ test "the next calls are only added to the end, and the old queue hears nothing 
 }
 
 test "--next and --at need each other" {
-  Env.arguments = each(["--next", "Ann:English"], ["--at", "2027-01-06 18:00"])
-  if each(true, false) {
-    Env.arguments.append(["--contacts", "contacts.csv", "--log", "log.csv"])
-  }
-
-  expect main() == 2 and Stdout.out == ""
-  expect Log.lines[0].contains("--next and --at need each other")
+  var options: List<Text> = each(["--next", "Ann:English"], ["--at", "2027-01-06 18:00"])
+  if each(true, false) { options += both_files }
+  expect refusal_of(run_command(options))[0].contains("--next and --at need each other")
 }
 
 test "they need both files" {
   others = each("", "--contacts contacts.csv", "--log log.csv", "--seed 1")
-  Env.arguments = next_options(["Ann:English"], "2027-01-06 18:00")
-  for word in others.words() { Env.arguments.push(word) }
-  expect main() == 2 and Stdout.out == ""
-  expect Log.lines[0].contains("--next and --at go only with --contacts and --log")
+  options = next_options(["Ann:English"], "2027-01-06 18:00") + words_of(others)
+  errors = refusal_of(run_command(options))
+  expect errors[0].contains("--next and --at go only with --contacts and --log")
 }
 
 test "they don't let in an invented evening's options" {
   option = each("--seed 1", "--evenings 3", "--households 120", "--volunteers 4", "--lead old")
-  Env.arguments = next_options(["Ann:English"], "2027-01-06 18:00")
-  for word in "--contacts contacts.csv --log log.csv {option}".words() { Env.arguments.push(word) }
-  expect main() == 2 and Stdout.out == ""
-  expect Log.lines[0].contains("go with no other option but --next and --at")
+  options = next_options(["Ann:English"], "2027-01-06 18:00") + both_files + words_of(option)
+  expect refusal_of(run_command(options))[0].contains("go with no other option but --next and --at")
 }
 
 test "a bad volunteer or time is reported with its option" {
   (volunteer, time, option) =
     each(("Ann", "2027-01-06 18:00", "--next"), ("Ann:English", "2027-02-30 18:00", "--at"))
-  expect next_exit_code(one_contact, call_log.header, [volunteer], time) == 2 and Stdout.out == ""
-  expect Log.lines[0].starts_with("who-next: {option} ")
+  errors = refusal_of(run_on_files(one_contact, call_log.header, next_options([volunteer], time)))
+  expect errors[0].starts_with("who-next: {option} ")
 }
 
 test "the volunteers may ask in the calendar's last minute, even with a call to close" {
   log = "{call_log.header}\n0001-01-01 00:00,asks,Ann,V1,English,,"
-  expect next_exit_code(one_contact, log, ["Ann:English"], "9999-12-31 23:59") == 0
-  expect Stdout.out.ends_with("Who gets called next, at 9999-12-31 23:59:\n  Ann: nobody\n")
+  tonight = next_options(["Ann:English"], "9999-12-31 23:59")
+  output = output_of(run_on_files(one_contact, log, tonight))
+  expect output.ends_with("Who gets called next, at 9999-12-31 23:59:\n  Ann: nobody\n")
 }
 
 const three_contacts = """
@@ -927,9 +934,8 @@ const one_promise = """
   """
 
 test "each volunteer gets a callback, a fresh call or nobody" {
-  volunteers: List<Str> = ["Cruz:English+Spanish", "Ann:English", "Dao:Somali"]
-  expect next_exit_code(three_contacts, one_promise, volunteers, "2027-01-06 18:30") == 0
-  expect Stdout.out.utf8_lossy() == """
+  tonight = next_options(["Cruz:English+Spanish", "Ann:English", "Dao:Somali"], "2027-01-06 18:30")
+  expect output_of(run_on_files(three_contacts, one_promise, tonight)) == """
     The two versions differed on 0 of 1 requests for a number.
     How often each version                             log  old  new
       rings a household that asked not to be called      0    0    0
@@ -954,9 +960,8 @@ test "each volunteer gets a callback, a fresh call or nobody" {
 }
 
 test "a callback isn't handed out a minute early" {
-  volunteers: List<Str> = ["Cruz:Spanish", "Dao 2:Somali+Vietnamese"]
-  expect next_exit_code(three_contacts, one_promise, volunteers, "2027-01-06 18:29") == 0
-  expect Stdout.out.utf8_lossy() == """
+  tonight = next_options(["Cruz:Spanish", "Dao 2:Somali+Vietnamese"], "2027-01-06 18:29")
+  expect output_of(run_on_files(three_contacts, one_promise, tonight)) == """
     The two versions differed on 0 of 1 requests for a number.
     How often each version                             log  old  new
       rings a household that asked not to be called      0    0    0
@@ -1002,9 +1007,8 @@ test "a next call is to the kept record, in the language asked for, and never to
 
     """
 
-  volunteers: List<Str> = ["Ann:English", "Cruz:Spanish"]
-  expect next_exit_code(contacts, log, volunteers, "2027-01-06 18:00") == 0
-  expect Stdout.out.utf8_lossy() == """
+  tonight = next_options(["Ann:English", "Cruz:Spanish"], "2027-01-06 18:00")
+  expect output_of(run_on_files(contacts, log, tonight)) == """
     2027-01-05 18:01  Ann (English) asks for a number
       log: Ines Reyes #D
       old: Kim Park #B
@@ -1065,9 +1069,8 @@ test "a callback that's given up by asking is handed out again, and is still owe
 
     """
 
-  volunteers: List<Str> = ["Ann:English"]
-  expect next_exit_code(contacts, log, volunteers, "2027-01-05 18:30") == 0
-  expect Stdout.out.utf8_lossy() == """
+  tonight = next_options(["Ann:English"], "2027-01-05 18:30")
+  expect output_of(run_on_files(contacts, log, tonight)) == """
     The two versions differed on 0 of 2 requests for a number.
     How often each version                             log  old  new
       rings a household that asked not to be called      0    0    0
@@ -1090,9 +1093,8 @@ test "a callback that's given up by asking is handed out again, and is still owe
 }
 
 test "with an empty log, the next calls go by the file" {
-  volunteers: List<Str> = ["Dao:Vietnamese", "Ben:English"]
-  expect next_exit_code(three_contacts, "{call_log.header}\n", volunteers, "2027-01-05 18:00") == 0
-  expect Stdout.out.utf8_lossy() == """
+  tonight = next_options(["Dao:Vietnamese", "Ben:English"], "2027-01-05 18:00")
+  expect output_of(run_on_files(three_contacts, "{call_log.header}\n", tonight)) == """
     The two versions differed on 0 of 0 requests for a number.
     How often each version                             log  old  new
       rings a household that asked not to be called      0    0    0
@@ -1116,25 +1118,25 @@ test "with an empty log, the next calls go by the file" {
 }
 
 test "a time before the log's last line is refused" {
-  volunteers: List<Str> = ["Ann:English"]
-  expect next_exit_code(three_contacts, one_promise, volunteers, "2027-01-05 20:24") == 2
-  expect Stdout.out == "" and Log.lines[0].contains("--at")
+  tonight = next_options(["Ann:English"], "2027-01-05 20:24")
+  expect refusal_of(run_on_files(three_contacts, one_promise, tonight))[0].contains("--at")
 }
 
 test "so is a name that's repeated" {
-  volunteers: List<Str> = ["Ann:English", "Ann:Spanish"]
-  expect next_exit_code(three_contacts, one_promise, volunteers, "2027-01-06 18:00") == 2
-  expect Stdout.out == "" and Log.lines[0].contains("--next")
+  tonight = next_options(["Ann:English", "Ann:Spanish"], "2027-01-06 18:00")
+  expect refusal_of(run_on_files(three_contacts, one_promise, tonight))[0].contains("--next")
 }
 
 test "a second log is refused, so a request in the first can't be lost" {
-  Fs.files["contacts.csv"] = copy one_contact.bytes
-  Fs.files["monday.csv"] = concat([call_log.header, "\n2027-01-04 17:00,write_in,,V1,,,\n"])
-  Fs.files["tuesday.csv"] = concat([call_log.header, "\n2027-01-05 20:25,close,,,,,\n"])
-  Env.arguments = ["--contacts", "contacts.csv", "--log", "monday.csv", "--log", "tuesday.csv"]
-  Env.arguments.append(next_options(["Ann:English"], "2027-01-06 18:00"))
-  expect main() == 2 and Stdout.out == ""
-  expect Log.lines[0].contains("--log was given twice")
+  files: List<(Text, Text)> = [
+    ("contacts.csv", one_contact),
+    ("monday.csv", "{call_log.header}\n2027-01-04 17:00,write_in,,V1,,,\n"),
+    ("tuesday.csv", "{call_log.header}\n2027-01-05 20:25,close,,,,,\n"),
+  ]
+
+  options = words_of("--contacts contacts.csv --log monday.csv --log tuesday.csv")
+    + next_options(["Ann:English"], "2027-01-06 18:00")
+  expect refusal_of(run_command(options, files))[0].contains("--log was given twice")
 }
 
 test "no option but --next may be given twice, even with the same value" {
@@ -1142,15 +1144,13 @@ test "no option but --next may be given twice, even with the same value" {
     "--seed=7", "--evenings=1", "--households=2", "--volunteers=1", "--lead=new",
   ]
   replayed: List<Text> = ["--contacts=contacts.csv", "--log=log.csv", "--at=2027-01-06 18:00"]
-  Fs.files["contacts.csv"] = copy one_contact.bytes
-  Fs.files["log.csv"] = copy call_log.header.bytes
+  files: List<(Text, Text)> = [("contacts.csv", one_contact), ("log.csv", call_log.header)]
 
   repeated = each(invented + replayed)
   (option, some(value)) = repeated.cut('=') else panic("each has a value")
-  Env.arguments = if invented.has(repeated) { invented } else { replayed + ["--next=Ann:English"] }
-  Env.arguments.append([option, value])
-  expect main() == 2 and Stdout.out == ""
-  expect Log.lines[0].contains("{option} was given twice")
+  var options = if invented.has(repeated) { invented } else { replayed + ["--next=Ann:English"] }
+  options.append([option, value])
+  expect refusal_of(run_command(options, files))[0].contains("{option} was given twice")
 }
 
 test "a stand-in that can't be dialed is a bad contact, so it can't join strangers" {
@@ -1173,8 +1173,7 @@ test "a stand-in that can't be dialed is a bad contact, so it can't join strange
 
     """
 
-  expect replay_exit_code(contacts, log) == 2 and Stdout.out == ""
-  expect Log.lines == [
+  expect refusal_of(run_on_files(contacts, log)) == [
     `who-next: contacts.csv: line 4: the phone "000-000-0000" can't be dialed, as its ten digits begin with 0 or 1`,
     `who-next: contacts.csv: line 5: the phone "000-000-0000" can't be dialed, as its ten digits begin with 0 or 1`,
   ]
@@ -1195,8 +1194,7 @@ test "so is a number that has the country code and is a digit short" {
 
     """
 
-  expect replay_exit_code(contacts, log) == 2 and Stdout.out == ""
-  expect Log.lines == [
+  expect refusal_of(run_on_files(contacts, log)) == [
     `who-next: contacts.csv: line 4: the phone "+1 202 555 010" can't be dialed, as its ten digits begin with 0 or 1`,
   ]
 }
@@ -1215,9 +1213,8 @@ test "any other stand-in is one real household" {
 
     """
 
-  volunteers: List<Str> = ["Ann:English", "Ben:English", "Eve:English"]
-  expect next_exit_code(contacts, log, volunteers, "2027-01-06 18:00") == 0
-  expect Stdout.out.utf8_lossy() == """
+  tonight = next_options(["Ann:English", "Ben:English", "Eve:English"], "2027-01-06 18:00")
+  expect output_of(run_on_files(contacts, log, tonight)) == """
     The two versions differed on 0 of 0 requests for a number.
     How often each version                             log  old  new
       rings a household that asked not to be called      0    0    0
@@ -1257,9 +1254,8 @@ test "last night's unreported call doesn't keep a due callback off the list" {
 
     """
 
-  volunteers: List<Str> = ["Cruz:English+Spanish", "Ann:English"]
-  expect next_exit_code(contacts, log, volunteers, "2027-01-07 18:00") == 0
-  expect Stdout.out.utf8_lossy() == """
+  tonight = next_options(["Cruz:English+Spanish", "Ann:English"], "2027-01-07 18:00")
+  expect output_of(run_on_files(contacts, log, tonight)) == """
     The two versions differed on 0 of 2 requests for a number.
     How often each version                             log  old  new
       rings a household that asked not to be called      0    0    0
@@ -1300,9 +1296,8 @@ test "the call of a volunteer who isn't named still holds its household" {
 
     """
 
-  volunteers: List<Str> = ["Cruz:English+Spanish", "Ann:English"]
-  expect next_exit_code(contacts, log, volunteers, "2027-01-07 18:00") == 0
-  expect Stdout.out.utf8_lossy() == """
+  tonight = next_options(["Cruz:English+Spanish", "Ann:English"], "2027-01-07 18:00")
+  expect output_of(run_on_files(contacts, log, tonight)) == """
     2027-01-06 18:30  Eve (Spanish) asks for a number
       log: Rosa Diaz #V1
       old: nobody
@@ -1353,9 +1348,9 @@ test "a mistyped language gets a warning, and the list and the exit code stay th
 
     """
 
-  volunteers: List<Str> = ["Cruz:English+spanish"]
-  expect next_exit_code(contacts, log, volunteers, "2027-01-06 18:30") == 0
-  expect Stdout.out.utf8_lossy() == """
+  tonight = next_options(["Cruz:English+spanish"], "2027-01-06 18:30")
+  ending = run_on_files(contacts, log, tonight)
+  expect output_of(ending) == """
     The two versions differed on 0 of 1 requests for a number.
     How often each version                             log  old  new
       rings a household that asked not to be called      0    0    0
@@ -1375,14 +1370,14 @@ test "a mistyped language gets a warning, and the list and the exit code stay th
       Cruz: Tom Lee #V2, 202-555-0101, in English
 
     """
-  expect Log.lines == [warning("Cruz", "spanish")]
+  expect ending.errors == [warning("Cruz", "spanish")]
 }
 
 test "a warning shows a language's stray spaces" {
-  volunteers: List<Str> = ["Cruz:English + Spanish"]
-  expect next_exit_code(three_contacts, one_promise, volunteers, "2027-01-06 18:30") == 0
-  expect Stdout.out.ends_with("  Cruz: nobody\n")
-  expect Log.lines == [warning("Cruz", "English "), warning("Cruz", " Spanish")]
+  tonight = next_options(["Cruz:English + Spanish"], "2027-01-06 18:30")
+  ending = run_on_files(three_contacts, one_promise, tonight)
+  expect output_of(ending).ends_with("  Cruz: nobody\n")
+  expect ending.errors == [warning("Cruz", "English "), warning("Cruz", " Spanish")]
 }
 
 table Typed | text: Str {
@@ -1423,6 +1418,6 @@ test "each volunteer is warned once of each language that nobody has needed, and
     }
   }
 
-  expect next_exit_code(contacts, log, volunteers.map(entry => entry[..]), "2027-01-06 18:00") == 0
-  expect Log.lines == expected
+  ending = run_on_files(contacts, log, next_options(volunteers, "2027-01-06 18:00"))
+  expect ending.exit_code == 0 and ending.errors == expected
 }
