@@ -51,6 +51,60 @@ fn refusal_of(ending: Ending) -> List<Text> {
   ending.errors
 }
 
+// How often one column of the summary breaks each rule.
+data Faults {
+  do_not_call: Int = 0,
+  one_volunteer: Int = 0,
+  callbacks_first: Int = 0,
+  language: Int = 0,
+  promised_time: Int = 0,
+  cooling_off: Int = 0,
+}
+
+// The summary is spelled out here, and not taken from Tally or Rule, so that it checks them.
+fn summary_of(differing: Int, requests: Int, columns: [(Str, Faults)]) -> Text {
+  var lines: List<Text> = [
+    "How often each version                           ",
+    "  rings a household that asked not to be called  ",
+    "  rings a household that's with another volunteer",
+    "  passes over a callback that's due              ",
+    "  rings someone in a language they don't speak   ",
+    "  rings a household that's waiting for a callback",
+    "  rings a household that's cooling off           ",
+  ]
+
+  for (heading, faults) in columns {
+    counts = [
+      faults.do_not_call,
+      faults.one_volunteer,
+      faults.callbacks_first,
+      faults.language,
+      faults.promised_time,
+      faults.cooling_off,
+    ]
+
+    lines[0] += heading.pad_start(5)
+    for row, count in counts { lines[row + 1] += "{count}".pad_start(5) }
+  }
+
+  "The two versions differed on {differing} of {requests} requests for a number.\n"
+    + lines.join("\n")
+}
+
+// Neither of these has a parameter for the new selection, which never has a fault.
+fn evenings_summary(differing: Int, requests: Int, by_old: Faults) -> Text {
+  summary_of(differing, requests, [("old", by_old), ("new", Faults {})])
+}
+
+fn replay_summary(
+  differing: Int,
+  requests: Int,
+  by_log: Faults = Faults {},
+  by_old: Faults = Faults {},
+) -> Text {
+  summary_of(differing, requests, [("log", by_log), ("old", by_old), ("new", Faults {})])
+}
+
 test "every differing choice is printed, and then the summary" {
   lead = each(Version.all)
   var differences = 0, requests = 0
@@ -140,6 +194,7 @@ test "a fault in the new selection would exit with 1" with Log = FakeLog.new() {
 
 test "a person who is on a call isn't handed out on their second number once it's merged" {
   options = words_of("--seed 842 --evenings 1 --households 2 --volunteers 2 --lead new")
+  summary = evenings_summary(differing: 1, requests: 19, by_old: Faults { one_volunteer: 1 })
   expect output_of(run_command(options)) == """
     day 1 18:02  Ann (English) asks for a number
       old: Nia Lee #2
@@ -150,20 +205,14 @@ test "a person who is on a call isn't handed out on their second number once it'
         day 1 18:00  Cruz is given Nia Lee #1
         day 1 18:02  Nia Lee #1 is merged into Nia Lee #2
 
-    The two versions differed on 1 of 19 requests for a number.
-    How often each version                             old  new
-      rings a household that asked not to be called      0    0
-      rings a household that's with another volunteer    1    0
-      passes over a callback that's due                  0    0
-      rings someone in a language they don't speak       0    0
-      rings a household that's waiting for a callback    0    0
-      rings a household that's cooling off               0    0
+    {summary}
 
     """
 }
 
 test "a merge within one household is made during its call" {
   options = words_of("--seed 249 --evenings 1 --households 3 --volunteers 2 --lead new")
+  summary = evenings_summary(differing: 1, requests: 19, by_old: Faults { one_volunteer: 1 })
   expect output_of(run_command(options)) == """
     day 1 18:07  Ann (English) asks for a number
       old: Zoe Young #2
@@ -174,20 +223,14 @@ test "a merge within one household is made during its call" {
         day 1 18:00  Cruz is given Zoe Young #1
         day 1 18:02  Zoe Young #1 is merged into Zoe Young #2
 
-    The two versions differed on 1 of 19 requests for a number.
-    How often each version                             old  new
-      rings a household that asked not to be called      0    0
-      rings a household that's with another volunteer    1    0
-      passes over a callback that's due                  0    0
-      rings someone in a language they don't speak       0    0
-      rings a household that's waiting for a callback    0    0
-      rings a household that's cooling off               0    0
+    {summary}
 
     """
 }
 
 test "a callback that's promised to a record that was merged away is owed to the one that's kept" {
   options = words_of("--seed 4359 --evenings 1 --households 3 --volunteers 2 --lead new")
+  summary = evenings_summary(differing: 1, requests: 20, by_old: Faults { callbacks_first: 1 })
   expect output_of(run_command(options)) == """
     day 1 18:25  Cruz (English, Spanish) asks for a number
       old: nobody
@@ -199,20 +242,18 @@ test "a callback that's promised to a record that was merged away is owed to the
         day 1 18:04  Omar Vu #4 is merged into Omar Vu #5
         day 1 18:05  Ann promises Omar Vu #5 a callback in English, due day 1 18:22
 
-    The two versions differed on 1 of 20 requests for a number.
-    How often each version                             old  new
-      rings a household that asked not to be called      0    0
-      rings a household that's with another volunteer    0    0
-      passes over a callback that's due                  1    0
-      rings someone in a language they don't speak       0    0
-      rings a household that's waiting for a callback    0    0
-      rings a household that's cooling off               0    0
+    {summary}
 
     """
 }
 
 test "a call that's closed with no report names the record that's kept" {
   options = words_of("--seed 2051 --evenings 1 --households 1 --volunteers 3 --lead new")
+  summary = evenings_summary(differing: 3, requests: 24, by_old: Faults {
+    one_volunteer: 2,
+    callbacks_first: 1,
+  })
+
   expect output_of(run_command(options)) == """
     day 1 18:15  Ben (English) asks for a number
       old: Luis Silva #0
@@ -240,20 +281,18 @@ test "a call that's closed with no report names the record that's kept" {
         day 1 18:25  Luis Silva #0 is merged into Luis Silva #1
         day 1 18:53  Ann's call to Luis Silva #1 is closed with no report
 
-    The two versions differed on 3 of 24 requests for a number.
-    How often each version                             old  new
-      rings a household that asked not to be called      0    0
-      rings a household that's with another volunteer    2    0
-      passes over a callback that's due                  1    0
-      rings someone in a language they don't speak       0    0
-      rings a household that's waiting for a callback    0    0
-      rings a household that's cooling off               0    0
+    {summary}
 
     """
 }
 
 test "a merge waits while both households are on a call, and is made when one is free" {
   options = words_of("--seed 1019 --evenings 1 --households 1 --volunteers 2 --lead new")
+  summary = evenings_summary(differing: 1, requests: 16, by_old: Faults {
+    one_volunteer: 1,
+    cooling_off: 1,
+  })
+
   expect output_of(run_command(options)) == """
     day 1 18:27  Cruz (English, Spanish) asks for a number
       old: Sam Marsh #0
@@ -267,20 +306,19 @@ test "a merge waits while both households are on a call, and is made when one is
         day 1 18:12  Cruz has talked with Sam Marsh #1
         day 1 18:12  Sam Marsh #1 is merged into Sam Marsh #0
 
-    The two versions differed on 1 of 16 requests for a number.
-    How often each version                             old  new
-      rings a household that asked not to be called      0    0
-      rings a household that's with another volunteer    1    0
-      passes over a callback that's due                  0    0
-      rings someone in a language they don't speak       0    0
-      rings a household that's waiting for a callback    0    0
-      rings a household that's cooling off               1    0
+    {summary}
 
     """
 }
 
 test "a request on a call to a record that was merged away counts while the old queue leads" {
   options = words_of("--seed 5003 --evenings 1 --households 3 --volunteers 3 --lead old")
+  summary = evenings_summary(differing: 2, requests: 29, by_old: Faults {
+    do_not_call: 1,
+    one_volunteer: 1,
+    cooling_off: 1,
+  })
+
   expect output_of(run_command(options)) == """
     day 1 18:02  Cruz (English, Spanish) asks for a number
       old: Sam Marsh #3
@@ -306,20 +344,14 @@ test "a request on a call to a record that was merged away counts while the old 
         day 1 18:02  Ivan Diaz #4 asks Ben not to call again
         day 1 18:04  Cruz gets no answer from Sam Marsh #3
 
-    The two versions differed on 2 of 29 requests for a number.
-    How often each version                             old  new
-      rings a household that asked not to be called      1    0
-      rings a household that's with another volunteer    1    0
-      passes over a callback that's due                  0    0
-      rings someone in a language they don't speak       0    0
-      rings a household that's waiting for a callback    0    0
-      rings a household that's cooling off               1    0
+    {summary}
 
     """
 }
 
 test "a merge can join a household that an earlier merge made" {
   options = words_of("--seed 533 --evenings 1 --households 3 --volunteers 3 --lead old")
+  summary = evenings_summary(differing: 1, requests: 29, by_old: Faults { cooling_off: 1 })
   expect output_of(run_command(options)) == """
     day 1 19:11  Cruz (English, Spanish) asks for a number
       old: Minh Park #1
@@ -340,20 +372,15 @@ test "a merge can join a household that an earlier merge made" {
         day 1 18:11  Cruz has talked with Nia Park #3
         day 1 18:17  Nia Park #3 is merged into Nia Park #0
 
-    The two versions differed on 1 of 29 requests for a number.
-    How often each version                             old  new
-      rings a household that asked not to be called      0    0
-      rings a household that's with another volunteer    0    0
-      passes over a callback that's due                  0    0
-      rings someone in a language they don't speak       0    0
-      rings a household that's waiting for a callback    0    0
-      rings a household that's cooling off               1    0
+    {summary}
 
     """
 }
 
 test "a request to the office is shown at the minute that it came" {
   options = words_of("--seed 2385 --evenings 1 --households 2 --volunteers 1 --lead new")
+  summary =
+    evenings_summary(differing: 3, requests: 8, by_old: Faults { do_not_call: 3, cooling_off: 3 })
   expect output_of(run_command(options)) == """
     day 1 19:15  Ann (English) asks for a number
       old: Hugo Park #6
@@ -391,14 +418,7 @@ test "a request to the office is shown at the minute that it came" {
         day 1 18:02  Sam Okafor #5 writes to the office, and asks not to be called
         day 1 18:15  Ann has talked with Luis Park #4
 
-    The two versions differed on 3 of 8 requests for a number.
-    How often each version                             old  new
-      rings a household that asked not to be called      3    0
-      rings a household that's with another volunteer    0    0
-      passes over a callback that's due                  0    0
-      rings someone in a language they don't speak       0    0
-      rings a household that's waiting for a callback    0    0
-      rings a household that's cooling off               3    0
+    {summary}
 
     """
 }
@@ -473,14 +493,7 @@ test "a callback in any language is owed after the evening closes" {
     """
 
   expect output_of(run_on_files(contacts, log)) == """
-    The two versions differed on 0 of 2 requests for a number.
-    How often each version                             log  old  new
-      rings a household that asked not to be called      0    0    0
-      rings a household that's with another volunteer    0    0    0
-      passes over a callback that's due                  0    0    0
-      rings someone in a language they don't speak       0    0    0
-      rings a household that's waiting for a callback    0    0    0
-      rings a household that's cooling off               0    0    0
+    {replay_summary(differing: 0, requests: 2)}
 
     Calls made after a request not to be called:
       none
@@ -510,6 +523,12 @@ test "a call to a housemate's spelling of a stopped number is listed, and its ca
 
     """
 
+  summary = replay_summary(
+    differing: 1,
+    requests: 2,
+    by_log: Faults { do_not_call: 1 },
+    by_old: Faults { do_not_call: 1 },
+  )
   expect output_of(run_on_files(contacts, log)) == """
     2027-01-06 18:00  Ann (English) asks for a number
       log: Luis Ortiz #V2
@@ -525,14 +544,7 @@ test "a call to a housemate's spelling of a stopped number is listed, and its ca
       household: Tom Lee #V3, 202-555-0101, English on file
         no history yet
 
-    The two versions differed on 1 of 2 requests for a number.
-    How often each version                             log  old  new
-      rings a household that asked not to be called      1    1    0
-      rings a household that's with another volunteer    0    0    0
-      passes over a callback that's due                  0    0    0
-      rings someone in a language they don't speak       0    0    0
-      rings a household that's waiting for a callback    0    0    0
-      rings a household that's cooling off               0    0    0
+    {summary}
 
     Calls made after a request not to be called:
       2027-01-06 18:00  Ann is given Luis Ortiz #V2
@@ -565,6 +577,12 @@ test "a request follows a chain of merges, and a merged-away id is printed as th
 
     """
 
+  summary = replay_summary(
+    differing: 2,
+    requests: 3,
+    by_log: Faults { do_not_call: 2 },
+    by_old: Faults { do_not_call: 2 },
+  )
   expect output_of(run_on_files(contacts, log)) == """
     2027-01-06 18:00  Ben (English) asks for a number
       log: Omar Ali #D
@@ -598,14 +616,7 @@ test "a request follows a chain of merges, and a merged-away id is printed as th
         2027-01-06 18:00  Ben is given Omar Ali #D
         2027-01-06 18:02  Ben gets no answer from Omar Ali #D
 
-    The two versions differed on 2 of 3 requests for a number.
-    How often each version                             log  old  new
-      rings a household that asked not to be called      2    2    0
-      rings a household that's with another volunteer    0    0    0
-      passes over a callback that's due                  0    0    0
-      rings someone in a language they don't speak       0    0    0
-      rings a household that's waiting for a callback    0    0    0
-      rings a household that's cooling off               0    0    0
+    {summary}
 
     Calls made after a request not to be called:
       2027-01-06 18:00  Ben is given Omar Ali #D
@@ -637,6 +648,8 @@ test "a logged merge of two households on a call is made at once, and both calls
 
     """
 
+  summary =
+    replay_summary(differing: 0, requests: 3, by_log: Faults { one_volunteer: 1, cooling_off: 1 })
   expect output_of(run_on_files(contacts, log)) == """
     2027-01-05 18:02  Cruz (English, Spanish) asks for a number
       log: Nia Lee #2
@@ -653,14 +666,7 @@ test "a logged merge of two households on a call is made at once, and both calls
       household: Sam Shaw #3, 202-555-0102, English on file
         no history yet
 
-    The two versions differed on 0 of 3 requests for a number.
-    How often each version                             log  old  new
-      rings a household that asked not to be called      0    0    0
-      rings a household that's with another volunteer    1    0    0
-      passes over a callback that's due                  0    0    0
-      rings someone in a language they don't speak       0    0    0
-      rings a household that's waiting for a callback    0    0    0
-      rings a household that's cooling off               1    0    0
+    {summary}
 
     Calls made after a request not to be called:
       none
@@ -699,6 +705,12 @@ test "a callback is owed while its call is open, and a tie goes to the earlier p
 
     """
 
+  summary = replay_summary(
+    differing: 2,
+    requests: 7,
+    by_log: Faults { callbacks_first: 1 },
+    by_old: Faults { callbacks_first: 2 },
+  )
   expect output_of(run_on_files(contacts, log)) == """
     2027-01-05 18:30  Faduma (Somali, English) asks for a number
       log: nobody
@@ -723,14 +735,7 @@ test "a callback is owed while its call is open, and a tie goes to the earlier p
       household: Joy Young #V5, 202-555-0104, English on file
         no history yet
 
-    The two versions differed on 2 of 7 requests for a number.
-    How often each version                             log  old  new
-      rings a household that asked not to be called      0    0    0
-      rings a household that's with another volunteer    0    0    0
-      passes over a callback that's due                  1    2    0
-      rings someone in a language they don't speak       0    0    0
-      rings a household that's waiting for a callback    0    0    0
-      rings a household that's cooling off               0    0    0
+    {summary}
 
     Calls made after a request not to be called:
       none
@@ -762,6 +767,8 @@ test "files are read as a spreadsheet saves them, and a replay runs into the new
 
     """
 
+  summary =
+    replay_summary(differing: 0, requests: 3, by_log: Faults { language: 1, cooling_off: 2 })
   expect output_of(run_on_files(as_saved_on_windows(contacts), as_saved_on_windows(log))) == """
     2027-12-31 21:24  Cruz (English) asks for a number
       log: José Reyes, Jr. #T-7
@@ -784,14 +791,7 @@ test "files are read as a spreadsheet saves them, and a replay runs into the new
         2027-12-31 21:24  Cruz is given José Reyes, Jr. #T-7
         2027-12-31 21:30  Cruz has talked with José Reyes, Jr. #T-7
 
-    The two versions differed on 0 of 3 requests for a number.
-    How often each version                             log  old  new
-      rings a household that asked not to be called      0    0    0
-      rings a household that's with another volunteer    0    0    0
-      passes over a callback that's due                  0    0    0
-      rings someone in a language they don't speak       1    0    0
-      rings a household that's waiting for a callback    0    0    0
-      rings a household that's cooling off               2    0    0
+    {summary}
 
     Calls made after a request not to be called:
       none
@@ -936,14 +936,7 @@ const one_promise = """
 test "each volunteer gets a callback, a fresh call or nobody" {
   tonight = next_options(["Cruz:English+Spanish", "Ann:English", "Dao:Somali"], "2027-01-06 18:30")
   expect output_of(run_on_files(three_contacts, one_promise, tonight)) == """
-    The two versions differed on 0 of 1 requests for a number.
-    How often each version                             log  old  new
-      rings a household that asked not to be called      0    0    0
-      rings a household that's with another volunteer    0    0    0
-      passes over a callback that's due                  0    0    0
-      rings someone in a language they don't speak       0    0    0
-      rings a household that's waiting for a callback    0    0    0
-      rings a household that's cooling off               0    0    0
+    {replay_summary(differing: 0, requests: 1)}
 
     Calls made after a request not to be called:
       none
@@ -962,14 +955,7 @@ test "each volunteer gets a callback, a fresh call or nobody" {
 test "a callback isn't handed out a minute early" {
   tonight = next_options(["Cruz:Spanish", "Dao 2:Somali+Vietnamese"], "2027-01-06 18:29")
   expect output_of(run_on_files(three_contacts, one_promise, tonight)) == """
-    The two versions differed on 0 of 1 requests for a number.
-    How often each version                             log  old  new
-      rings a household that asked not to be called      0    0    0
-      rings a household that's with another volunteer    0    0    0
-      passes over a callback that's due                  0    0    0
-      rings someone in a language they don't speak       0    0    0
-      rings a household that's waiting for a callback    0    0    0
-      rings a household that's cooling off               0    0    0
+    {replay_summary(differing: 0, requests: 1)}
 
     Calls made after a request not to be called:
       none
@@ -1008,6 +994,8 @@ test "a next call is to the kept record, in the language asked for, and never to
     """
 
   tonight = next_options(["Ann:English", "Cruz:Spanish"], "2027-01-06 18:00")
+  summary =
+    replay_summary(differing: 2, requests: 2, by_old: Faults { do_not_call: 1, callbacks_first: 1 })
   expect output_of(run_on_files(contacts, log, tonight)) == """
     2027-01-05 18:01  Ann (English) asks for a number
       log: Ines Reyes #D
@@ -1031,14 +1019,7 @@ test "a next call is to the kept record, in the language asked for, and never to
         2027-01-05 18:01  Ann is given Ines Reyes #D
         2027-01-05 18:04  Ann promises Ines Reyes #D a callback in Spanish, due 2027-01-05 18:30
 
-    The two versions differed on 2 of 2 requests for a number.
-    How often each version                             log  old  new
-      rings a household that asked not to be called      0    1    0
-      rings a household that's with another volunteer    0    0    0
-      passes over a callback that's due                  0    1    0
-      rings someone in a language they don't speak       0    0    0
-      rings a household that's waiting for a callback    0    0    0
-      rings a household that's cooling off               0    0    0
+    {summary}
 
     Calls made after a request not to be called:
       none
@@ -1071,14 +1052,7 @@ test "a callback that's given up by asking is handed out again, and is still owe
 
   tonight = next_options(["Ann:English"], "2027-01-05 18:30")
   expect output_of(run_on_files(contacts, log, tonight)) == """
-    The two versions differed on 0 of 2 requests for a number.
-    How often each version                             log  old  new
-      rings a household that asked not to be called      0    0    0
-      rings a household that's with another volunteer    0    0    0
-      passes over a callback that's due                  0    0    0
-      rings someone in a language they don't speak       0    0    0
-      rings a household that's waiting for a callback    0    0    0
-      rings a household that's cooling off               0    0    0
+    {replay_summary(differing: 0, requests: 2)}
 
     Calls made after a request not to be called:
       none
@@ -1095,14 +1069,7 @@ test "a callback that's given up by asking is handed out again, and is still owe
 test "with an empty log, the next calls go by the file" {
   tonight = next_options(["Dao:Vietnamese", "Ben:English"], "2027-01-05 18:00")
   expect output_of(run_on_files(three_contacts, "{call_log.header}\n", tonight)) == """
-    The two versions differed on 0 of 0 requests for a number.
-    How often each version                             log  old  new
-      rings a household that asked not to be called      0    0    0
-      rings a household that's with another volunteer    0    0    0
-      passes over a callback that's due                  0    0    0
-      rings someone in a language they don't speak       0    0    0
-      rings a household that's waiting for a callback    0    0    0
-      rings a household that's cooling off               0    0    0
+    {replay_summary(differing: 0, requests: 0)}
 
     Calls made after a request not to be called:
       none
@@ -1215,14 +1182,7 @@ test "any other stand-in is one real household" {
 
   tonight = next_options(["Ann:English", "Ben:English", "Eve:English"], "2027-01-06 18:00")
   expect output_of(run_on_files(contacts, log, tonight)) == """
-    The two versions differed on 0 of 0 requests for a number.
-    How often each version                             log  old  new
-      rings a household that asked not to be called      0    0    0
-      rings a household that's with another volunteer    0    0    0
-      passes over a callback that's due                  0    0    0
-      rings someone in a language they don't speak       0    0    0
-      rings a household that's waiting for a callback    0    0    0
-      rings a household that's cooling off               0    0    0
+    {replay_summary(differing: 0, requests: 0)}
 
     Calls made after a request not to be called:
       none
@@ -1256,14 +1216,7 @@ test "last night's unreported call doesn't keep a due callback off the list" {
 
   tonight = next_options(["Cruz:English+Spanish", "Ann:English"], "2027-01-07 18:00")
   expect output_of(run_on_files(contacts, log, tonight)) == """
-    The two versions differed on 0 of 2 requests for a number.
-    How often each version                             log  old  new
-      rings a household that asked not to be called      0    0    0
-      rings a household that's with another volunteer    0    0    0
-      passes over a callback that's due                  0    0    0
-      rings someone in a language they don't speak       0    0    0
-      rings a household that's waiting for a callback    0    0    0
-      rings a household that's cooling off               0    0    0
+    {replay_summary(differing: 0, requests: 2)}
 
     Calls made after a request not to be called:
       none
@@ -1297,6 +1250,7 @@ test "the call of a volunteer who isn't named still holds its household" {
     """
 
   tonight = next_options(["Cruz:English+Spanish", "Ann:English"], "2027-01-07 18:00")
+  summary = replay_summary(differing: 1, requests: 3, by_old: Faults { callbacks_first: 1 })
   expect output_of(run_on_files(contacts, log, tonight)) == """
     2027-01-06 18:30  Eve (Spanish) asks for a number
       log: Rosa Diaz #V1
@@ -1307,14 +1261,7 @@ test "the call of a volunteer who isn't named still holds its household" {
         2027-01-05 18:00  Ann is given Rosa Diaz #V1
         2027-01-05 18:03  Ann promises Rosa Diaz #V1 a callback in Spanish, due 2027-01-06 18:30
 
-    The two versions differed on 1 of 3 requests for a number.
-    How often each version                             log  old  new
-      rings a household that asked not to be called      0    0    0
-      rings a household that's with another volunteer    0    0    0
-      passes over a callback that's due                  0    1    0
-      rings someone in a language they don't speak       0    0    0
-      rings a household that's waiting for a callback    0    0    0
-      rings a household that's cooling off               0    0    0
+    {summary}
 
     Calls made after a request not to be called:
       none
@@ -1351,14 +1298,7 @@ test "a mistyped language gets a warning, and the list and the exit code stay th
   tonight = next_options(["Cruz:English+spanish"], "2027-01-06 18:30")
   ending = run_on_files(contacts, log, tonight)
   expect output_of(ending) == """
-    The two versions differed on 0 of 1 requests for a number.
-    How often each version                             log  old  new
-      rings a household that asked not to be called      0    0    0
-      rings a household that's with another volunteer    0    0    0
-      passes over a callback that's due                  0    0    0
-      rings someone in a language they don't speak       0    0    0
-      rings a household that's waiting for a callback    0    0    0
-      rings a household that's cooling off               0    0    0
+    {replay_summary(differing: 0, requests: 1)}
 
     Calls made after a request not to be called:
       none
