@@ -276,7 +276,7 @@ test "a history has the office's work at the minute that it came" (
   _ = check_office_times(Plan { seed, evenings: 3, households, volunteers, lead })
 }
 
-test "a merge is only later than that if both its households were on a call" {
+test "a merge is only later than the minute that it came if both its households were on a call" {
   lead = each(Version.all)
   expect check_office_times(Plan { seed: 1019, evenings: 1, households: 1, volunteers: 2, lead })
 }

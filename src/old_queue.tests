@@ -6,14 +6,14 @@ fn OldQueue.ring(edit self, contact: ContactId, outcome: Outcome, minutes: Int =
   @report("Ann", outcome, at(minutes))
 }
 
-test "it gives back the records that it was given, less those merged away" {
+test "the old queue gives back the records that it was given, less those merged away" {
   var queue = OldQueue.open(street())
   expect queue.contacts() == street()
   queue.merge(rosa, rosa_again)
   expect queue.contacts().map(contact => contact.id) == [rosa, luis, tom, kim, omar]
 }
 
-test "it rings whoever has been tried least, and gives up after three attempts" {
+test "the old queue rings whoever has been tried least, and gives up after three attempts" {
   var queue = OldQueue.open(street()[..2])
   var rung = List<ContactId>()
   for hour in 0..8 {
@@ -26,7 +26,7 @@ test "it rings whoever has been tried least, and gives up after three attempts" 
   expect rung == [rosa, luis, rosa, luis, rosa, luis]
 }
 
-test "it needs a volunteer who speaks the language on file" {
+test "the old queue needs a volunteer who speaks the language on file" {
   queue = OldQueue.open([Contact { ..street()[0], language: "Spanish" }])
   expect queue.choose(ann, at(0)) is none
   expect queue.choose(cruz, at(0)) == rosa

@@ -35,7 +35,7 @@ expect read(["Ann:English", "Ben:English", "Ann:Somali"], six_pm) fails BadOptio
   reason: `--next names "Ann" twice`,
 }
 
-test "the time has to be a real one, written as in the log" {
+test "--at has to be a real time, written as in the log" {
   time = each("", "2027-02-29 18:00", "2027-01-05 24:00", "2027-01-05T18:00", "18:00")
   expect read(["Ann:English"], time) fails BadOption {
     reason: "--at \"{time}\" has to be a real date and time, written as 2027-01-05 18:00",
@@ -46,7 +46,7 @@ fn closes_at(minutes: [Int]) -> List<Step> {
   minutes.map(minute => Step { at: at(minute), action: :close })
 }
 
-test "it may be in the minute of the log's last line, but not before" {
+test "--at may be in the minute of the log's last line, but not before" {
   roster = read(["Ann:English"], six_pm)
   roster.check_is_after([])
   roster.check_is_after(closes_at([-5, each(-1, 0)]))

@@ -16,7 +16,7 @@ test "a request not to be called covers everyone on the number" {
   expect next_for(book, ann, 1_000_000) == kim
 }
 
-test "it covers both numbers after a merge, whichever record is kept and whenever it was made" {
+test "a request covers both merged numbers, whichever record is kept and whenever it was made" {
   (kept, dropped) = each((rosa, rosa_again), (rosa_again, rosa))
   asker = each(rosa, tom, kim, rosa_again)
   is_before_merge = each(true, false)

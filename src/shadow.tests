@@ -302,7 +302,7 @@ test "whatever happens, the new selection, the referee and the histories agree w
   compare(lead, omar_speaks, steps.map(step => (step, none)))
 }
 
-test "they agree with it in a replay too, whoever was really rung" (
+test "whoever a log rings, the new selection, the referee and the histories agree with the model" (
   omar_speaks: Spoken,
   steps: List<(Step, Person?)>,
 ) {

@@ -26,7 +26,7 @@ test "a bad row doesn't hide those after it" {
   expect rows_of("a,b\n1,2\n{row}") == (["1|2"], [3])
 }
 
-test "nor does one that isn't UTF-8" {
+test "a row that isn't UTF-8 doesn't hide those after it" {
   expect rows_of(concat(["a,b\nJos", [0xe9], ",1\n1,2\nbad,2\n"])) == (["1|2"], [2, 4])
 }
 

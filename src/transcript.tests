@@ -89,7 +89,7 @@ test "a real file's records go by its own ids, and its times by their dates" {
     == "Ann promises Rosa Diaz #V9 a callback in English, due 1970-01-02 18:05"
 }
 
-test "every other kind of entry" {
+test "a request to the office, a merge and each report but a callback are put into words" {
   (event, words) = each(
     (history.Event.wrote_in, "Rosa Diaz #0 writes to the office, and asks not to be called"),
     (history.Event.merged_into(rosa_again), "Rosa Diaz #0 is merged into Rosa Diaz #4"),

@@ -31,7 +31,7 @@ test "a time that doesn't exist is refused" {
   expect parse(each("2027-01-05 24:00", "2027-01-05 18:60")) is none
 }
 
-test "so is any other form" {
+test "a time in any form but the log's is refused" {
   expect parse(each("", "2027-01-05", "2027-1-5 18:00", "2027-01-05T18:00", "2027-01-05  8:00"))
     is none
   expect parse(each("2027-01-05 8:00", "2027-01-05 18:00:00", "2027-01-05 18:00 ")) is none
