@@ -100,3 +100,35 @@ test "a report of a call that was given up is a bad line, and nothing is printed
   expect refusal_of(run_on_files(contacts, log))
     == [`who-next: log.csv: line 5: "Ann" has no open call to "V1"`]
 }
+
+const two_records = """
+  id,first_name,last_name,phone,language
+  V1,Rosa,Diaz,202-555-0100,English
+  V2,Rosa,Diaz,202-555-0101,English
+
+  """
+
+test "a time that goes back is a bad line" {
+  log = """
+    time,event,volunteer,record,language,due,into
+    2027-01-05 18:00,asks,Ann,V1,English,,
+    2027-01-05 20:25,close,,,,,
+    2027-01-04 17:00,write_in,,V1,,,
+
+    """
+
+  expect refusal_of(run_on_files(two_records, log))
+    == [`who-next: log.csv: line 4: the time goes back from 2027-01-05 20:25`]
+}
+
+test "merging the same two records again is a bad line" {
+  log = """
+    time,event,volunteer,record,language,due,into
+    2027-01-05 18:00,merge,,V1,,,V2
+    2027-01-05 18:01,merge,,V2,,,V1
+
+    """
+
+  expect refusal_of(run_on_files(two_records, log))
+    == [`who-next: log.csv: line 3: a record can't be merged with itself, and "V2" is "V1"`]
+}

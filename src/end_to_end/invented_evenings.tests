@@ -262,3 +262,38 @@ test "a request to the office is shown at the minute that it came" {
 
     """
 }
+
+test "the old queue is caught making a callback in a language that the volunteer doesn't speak" {
+  options = words_of("--seed 139 --evenings 2 --households 3 --volunteers 2")
+  summary = evenings_summary(differing: 2, requests: 36, by_old: Faults {
+    language: 2,
+    promised_time: 2,
+    cooling_off: 1,
+  })
+
+  expect output_of(run_command(options)) == """
+    day 1 18:33  Ann (English) asks for a number
+      old: Kim Shaw #0
+           WRONG: rings someone in a language they don't speak (see Kim Shaw #0, day 1 18:03)
+           WRONG: rings a household that's waiting for a callback (see Kim Shaw #0, day 1 18:03)
+           WRONG: rings a household that's cooling off (see Kim Shaw #0, day 1 18:03)
+      new: nobody
+      household: Kim Shaw #0, 555-000-0000, English on file
+        day 1 18:00  Ann is given Kim Shaw #0
+        day 1 18:03  Ann promises Kim Shaw #0 a callback in Spanish, due day 1 18:30
+
+    day 2 18:45  Ann (English) asks for a number
+      old: Kim Shaw #0
+           WRONG: rings someone in a language they don't speak (see Kim Shaw #0, day 1 18:36)
+           WRONG: rings a household that's waiting for a callback (see Kim Shaw #0, day 1 18:36)
+      new: nobody
+      household: Kim Shaw #0, 555-000-0000, English on file
+        day 1 18:00  Ann is given Kim Shaw #0
+        day 1 18:03  Ann promises Kim Shaw #0 a callback in Spanish, due day 1 18:30
+        day 1 18:33  Ann is given Kim Shaw #0
+        day 1 18:36  Ann promises Kim Shaw #0 a callback in Spanish, due day 2 18:33
+
+    {summary}
+
+    """
+}

@@ -148,6 +148,117 @@ test "a next call is to the kept record, in the language asked for, and never to
     """
 }
 
+test "fresh calls go to whoever has been tried least, and not after a talk or three attempts" {
+  contacts = """
+    id,first_name,last_name,phone,language
+    V1,Rosa,Diaz,202-555-0100,English
+    V2,Tom,Lee,202-555-0101,English
+    V3,Kim,Park,202-555-0102,English
+    V4,Omar,Ali,202-555-0103,English
+
+    """
+
+  log = """
+    time,event,volunteer,record,language,due,into
+    2027-01-04 18:00,asks,Ann,V1,English,,
+    2027-01-04 18:02,no_answer,Ann,V1,,,
+    2027-01-04 18:02,asks,Ann,V2,English,,
+    2027-01-04 18:10,talked,Ann,V2,,,
+    2027-01-04 18:10,asks,Ann,V3,English,,
+    2027-01-04 18:12,no_answer,Ann,V3,,,
+    2027-01-04 19:02,asks,Ann,V1,English,,
+    2027-01-04 20:25,close,,,,,
+    2027-01-05 18:00,asks,Ann,V1,English,,
+    2027-01-05 18:02,no_answer,Ann,V1,,,
+
+    """
+
+  tonight = next_options(["Ann:English", "Ben:English", "Eve:English"], "2027-01-06 18:00")
+  expect output_of(run_on_files(contacts, log, tonight)) == """
+    {replay_summary(differing: 0, requests: 5)}
+
+    Calls made after a request not to be called:
+      none
+
+    Callbacks still owed:
+      none
+
+    Who gets called next, at 2027-01-06 18:00:
+      Ann: Omar Ali #V4, 202-555-0103, in English
+      Ben: Kim Park #V3, 202-555-0102, in English
+      Eve: nobody
+
+    """
+}
+
+test "a household is free again exactly 20 hours after a talk, or an hour after no answer" {
+  contacts = """
+    id,first_name,last_name,phone,language
+    V1,Rosa,Diaz,202-555-0100,English
+    V2,Luis,Diaz,202-555-0100,English
+    V3,Tom,Lee,202-555-0101,English
+    V4,Joy,Lee,202-555-0101,English
+    V5,Kim,Park,202-555-0102,English
+    V6,Omar,Ali,202-555-0103,English
+
+    """
+
+  log = """
+    time,event,volunteer,record,language,due,into
+    2027-01-05 19:50,asks,Ann,V1,English,,
+    2027-01-05 19:50,asks,Ben,V3,English,,
+    2027-01-05 20:00,talked,Ann,V1,,,
+    2027-01-05 20:01,talked,Ben,V3,,,
+    2027-01-06 14:58,asks,Ann,V5,English,,
+    2027-01-06 14:58,asks,Ben,V6,English,,
+    2027-01-06 15:00,no_answer,Ben,V6,,,
+    2027-01-06 15:01,no_answer,Ann,V5,,,
+
+    """
+
+  tonight = next_options(["Ann:English", "Ben:English", "Eve:English"], "2027-01-06 16:00")
+  summary = replay_summary(differing: 2, requests: 4, by_old: Faults { cooling_off: 2 })
+  expect output_of(run_on_files(contacts, log, tonight)) == """
+    2027-01-06 14:58  Ann (English) asks for a number
+      log: Kim Park #V5
+      old: Luis Diaz #V2
+           WRONG: rings a household that's cooling off (see Rosa Diaz #V1, 2027-01-05 20:00)
+      new: Kim Park #V5
+      household: Kim Park #V5, 202-555-0102, English on file
+        no history yet
+      household: Rosa Diaz #V1, 202-555-0100, English on file
+                 Luis Diaz #V2, 202-555-0100, English on file
+        2027-01-05 19:50  Ann is given Rosa Diaz #V1
+        2027-01-05 20:00  Ann has talked with Rosa Diaz #V1
+
+    2027-01-06 14:58  Ben (English) asks for a number
+      log: Omar Ali #V6
+      old: Luis Diaz #V2
+           WRONG: rings a household that's cooling off (see Rosa Diaz #V1, 2027-01-05 20:00)
+      new: Omar Ali #V6
+      household: Omar Ali #V6, 202-555-0103, English on file
+        no history yet
+      household: Rosa Diaz #V1, 202-555-0100, English on file
+                 Luis Diaz #V2, 202-555-0100, English on file
+        2027-01-05 19:50  Ann is given Rosa Diaz #V1
+        2027-01-05 20:00  Ann has talked with Rosa Diaz #V1
+
+    {summary}
+
+    Calls made after a request not to be called:
+      none
+
+    Callbacks still owed:
+      none
+
+    Who gets called next, at 2027-01-06 16:00:
+      Ann: Luis Diaz #V2, 202-555-0100, in English
+      Ben: Omar Ali #V6, 202-555-0103, in English
+      Eve: nobody
+
+    """
+}
+
 test "a stand-in number that can be dialed is one real household" {
   contacts = """
     id,first_name,last_name,phone,language
@@ -228,6 +339,80 @@ test "a callback that's given up by asking is handed out again, and is still owe
       Ann: Rosa Diaz #V9, 202-555-0100, for a callback in English, due 2027-01-05 18:30
 
     """
+}
+
+test "someone who is owed two callbacks after a merge is listed once, for the longer overdue" {
+  contacts = """
+    id,first_name,last_name,phone,language
+    A,Ines,Reyes,202-555-0100,English
+    B,Ines,Reyes,202-555-0101,English
+    C,Tom,Lee,202-555-0102,English
+
+    """
+
+  log = """
+    time,event,volunteer,record,language,due,into
+    2027-01-05 18:00,asks,Ann,A,English,,
+    2027-01-05 18:02,call_back,Ann,A,English,2027-01-06 18:00,
+    2027-01-05 18:02,asks,Ann,B,English,,
+    2027-01-05 18:04,call_back,Ann,B,Spanish,2027-01-06 17:30,
+    2027-01-05 19:00,merge,,B,,,A
+
+    """
+
+  tonight = next_options(["Cruz:English+Spanish", "Ann:English"], "2027-01-06 18:00")
+  expect output_of(run_on_files(contacts, log, tonight)) == """
+    {replay_summary(differing: 0, requests: 2)}
+
+    Calls made after a request not to be called:
+      none
+
+    Callbacks still owed:
+      Ines Reyes #A, 202-555-0100, in Spanish, due 2027-01-06 17:30
+      Ines Reyes #A, 202-555-0100, in English, due 2027-01-06 18:00
+
+    Who gets called next, at 2027-01-06 18:00:
+      Cruz: Ines Reyes #A, 202-555-0100, for a callback in Spanish, due 2027-01-06 17:30
+      Ann: Tom Lee #C, 202-555-0102, in English
+
+    """
+}
+
+test "a request that a merge brings to a call outranks the callback promised on that call" {
+  contacts = """
+    id,first_name,last_name,phone,language
+    V1,Rosa,Diaz,202-555-0100,English
+    V2,Rosa,Diaz,202-555-0101,English
+    V3,Mai,Tran,202-555-0102,English
+
+    """
+
+  log = """
+    time,event,volunteer,record,language,due,into
+    2027-01-05 17:00,write_in,,V1,,,
+    2027-01-05 18:00,asks,Dao,V2,English+Vietnamese,,
+    2027-01-05 18:01,merge,,V1,,,V2
+    2027-01-05 18:03,call_back,Dao,V2,English,2027-01-06 18:00,
+
+    """
+
+  tonight = next_options(["Dao:English+Vietnamese", "Ann:English"], "2027-01-06 18:00")
+  ending = run_on_files(contacts, log, tonight)
+  expect output_of(ending) == """
+    {replay_summary(differing: 0, requests: 1)}
+
+    Calls made after a request not to be called:
+      none
+
+    Callbacks still owed:
+      none
+
+    Who gets called next, at 2027-01-06 18:00:
+      Dao: Mai Tran #V3, 202-555-0102, in English
+      Ann: nobody
+
+    """
+  expect ending.errors.size == 1 and ending.errors[0].contains(`Dao's language "Vietnamese"`)
 }
 
 test "last night's unreported call doesn't keep a due callback off the list" {
