@@ -1,9 +1,6 @@
 import ./campaign { BadNumber }
-import ./helpers { at, call_back, contacts_of, kim, luis, omar, rosa, rosa_again, street, tom }
-
-fn Book.ring(edit self, contact: ContactId, outcome: Outcome, minutes: Int = 0) {
-  @start_call("Ann", contact)
-  @report("Ann", outcome, at(minutes))
+import ./helpers {
+  at, call_back, contacts_of, kim, luis, omar, ring, rosa, rosa_again, street, tom,
 }
 
 fn Book.household_of(self, contact: ContactId) -> List<Int> {
@@ -24,22 +21,22 @@ test "a record without a whole number is refused" {
 test "a report ends only that volunteer's call" {
   var book = Book(street())
   book.start_call("Ben", kim)
-  book.ring(omar, :no_answer)
+  ring(edit book, omar, :no_answer)
   expect book.calls == [Call { volunteer: "Ben", contact: kim }]
   expect book.report("Ann", :talked, at(0)) fails NotOnACall {}
 }
 
 test "only a request not to be called stops a number, and only its own" {
   var book = Book(street())
-  book.ring(omar, each(Outcome.talked, Outcome.no_answer, Outcome.unfinished, call_back(30)))
-  if each(true, false) { book.ring(tom, :do_not_call) } else { book.stop_calling(tom) }
+  ring(edit book, omar, each(Outcome.talked, Outcome.no_answer, Outcome.unfinished, call_back(30)))
+  if each(true, false) { ring(edit book, tom, :do_not_call) } else { book.stop_calling(tom) }
   expect book.stopped.keys() == [book.records[rosa].number]
 }
 
 test "a later call doesn't shorten a cooling-off period" {
   var book = Book(street())
-  book.ring(omar, :talked)
-  book.ring(omar, :no_answer, 5)
+  ring(edit book, omar, :talked)
+  ring(edit book, omar, :no_answer, 5)
   expect book.records[omar].rests_until == at(20 * 60)
 }
 
@@ -52,15 +49,15 @@ test "a callback stands until the person is reached, or is rung once it's due" {
   )
 
   var book = Book(street())
-  book.ring(omar, call_back(30))
-  book.ring(omar, outcome, minutes)
+  ring(edit book, omar, call_back(30))
+  ring(edit book, omar, outcome, minutes)
   expect book.promises.is_empty() == is_settled
 }
 
 test "a new callback replaces the last, and its language is remembered" {
   var book = Book(street())
-  book.ring(omar, call_back(30))
-  book.ring(omar, call_back(90, "Spanish"), 30)
+  ring(edit book, omar, call_back(30))
+  ring(edit book, omar, call_back(90, "Spanish"), 30)
   expect book.promises.map(promise => promise.callback.due) == [at(90)]
   expect book.records[omar].language() == "Spanish"
 }
@@ -75,9 +72,9 @@ test "a merge joins the households on both numbers, and no others" {
 
 test "the record that's kept takes over the callback and the attempts" {
   var book = Book(street())
-  book.ring(rosa, :no_answer)
-  book.ring(rosa_again, :talked)
-  book.ring(rosa_again, call_back(30, "Spanish"))
+  ring(edit book, rosa, :no_answer)
+  ring(edit book, rosa_again, :talked)
+  ring(edit book, rosa_again, call_back(30, "Spanish"))
   book.merge(rosa, rosa_again)
   expect book.promises.map(promise => promise.contact) == [rosa]
 
@@ -88,8 +85,8 @@ test "the record that's kept takes over the callback and the attempts" {
 test "if both records have asked for a language, the one that's kept stands" {
   (kept, dropped) = each((rosa, rosa_again), (rosa_again, rosa))
   var book = Book(street())
-  book.ring(kept, call_back(30, "Spanish"))
-  book.ring(dropped, call_back(40, "Vietnamese"))
+  ring(edit book, kept, call_back(30, "Spanish"))
+  ring(edit book, dropped, call_back(40, "Vietnamese"))
   book.merge(kept, dropped)
   expect book.records[kept].language() == "Spanish"
   expect book.promises.map(promise => promise.callback.language) == ["Spanish", "Vietnamese"]
@@ -126,13 +123,13 @@ test "a report counts as much if its record was merged away during the call" {
 
   // In one book the merge comes during the call, and in the other before it.
   var during = Book(street())
-  during.ring(each(rosa, rosa_again), call_back(30))
+  ring(edit during, each(rosa, rosa_again), call_back(30))
   var before = copy during
   during.start_call("Ann", rosa_again)
   during.merge(rosa, rosa_again)
   during.report("Ann", outcome, at(40))
   before.merge(rosa, rosa_again)
-  before.ring(rosa, outcome, 40)
+  ring(edit before, rosa, outcome, 40)
   expect during == before and during.records[rosa].attempts == 2
 }
 

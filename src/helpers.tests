@@ -1,5 +1,7 @@
-// A few people and volunteers for tests.
+// The people, volunteers and helpers that tests share.
+import ./book { Book }
 import ./campaign { Callback, Contact, ContactId, Language, Outcome, Volunteer }
+import ./shadow { Pick, Turn }
 
 // Generated tests draw from just a few languages, so that people often share one.
 pub table Spoken | language: Str {
@@ -7,6 +9,13 @@ pub table Spoken | language: Str {
   spanish        | "Spanish"
   vietnamese     | "Vietnamese"
 }
+
+// One of a generated test's three volunteers, and one of the six records in `street`.
+pub type Who = Int where 0 <= it < 3
+pub type Person = Int where 0 <= it < 6
+
+// What a generated call comes to. Each test chooses the unit and the range of a callback's delay.
+pub type Result<Delay> = talked | no_answer | call_back(Delay, Spoken) | do_not_call
 
 pub const ann = Volunteer { name: "Ann", languages: ["English"] }
 pub const ben = Volunteer { name: "Ben", languages: ["English"] }
@@ -46,4 +55,23 @@ pub fn at(minutes: Int) -> Moment { Moment.epoch() + 18h + 1m * minutes }
 
 pub fn call_back(minutes: Int, language: Language = "English") -> Outcome {
   :call_back(Callback { due: at(minutes), language })
+}
+
+// Ann is given the contact, and reports at once.
+pub fn ring(edit book: Book, contact: ContactId, outcome: Outcome, minutes: Int = 0) {
+  book.start_call("Ann", contact)
+  book.report("Ann", outcome, at(minutes))
+}
+
+// A request of Ann's that has just these two picks.
+pub fn turn_of(old_pick: Pick, new_pick: Pick) -> Turn {
+  Turn {
+    at: at(0),
+    volunteer: ann,
+    old_pick,
+    new_pick,
+    callback: none,
+    households: [],
+    rung: old_pick.contact,
+  }
 }

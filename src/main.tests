@@ -3,10 +3,10 @@
 import glue { LibraryError }
 import system { FakeDisk, FakeEnv, FakeLog, FakeStdout }
 import ./end_to_end/command { one_contact, run_on_files }
-import ./helpers { ann, at, contacts_of, rosa, street }
+import ./helpers { contacts_of, rosa, street, turn_of }
 import ./old_queue { Legacy }
 import ./referee { Fault }
-import ./shadow { Pick, Turn }
+import ./shadow { Pick }
 
 // `errors` has the lines of standard error.
 pub data Ending { exit_code: u8, output: Text, errors: List<Text> }
@@ -65,15 +65,6 @@ test "an exception in Python ends a replay before its lists" {
 test "a fault in the new selection would exit with 1" with Log = FakeLog.new() {
   wrong = Pick { contact: rosa, faults: [Fault { rule: :language, evidence: none }] }
   var totals = Tally()
-  totals.add(Turn {
-    at: at(0),
-    volunteer: ann,
-    old_pick: wrong,
-    new_pick: wrong,
-    callback: none,
-    households: [],
-    rung: rosa,
-  })
-
+  totals.add(turn_of(wrong, wrong))
   expect exit_code(totals) == 1 and Log.lines == ["who-next: the new selection broke a rule"]
 }

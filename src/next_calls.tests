@@ -1,9 +1,5 @@
-import ./campaign { Outcome }
-import ./helpers { ann, at, ben, call_back, cruz, dao, kim, omar, rosa, rosa_again, street, tom }
-
-fn ring(edit book: Book, contact: ContactId, outcome: Outcome) {
-  book.start_call("Eve", contact)
-  book.report("Eve", outcome, at(0))
+import ./helpers {
+  ann, at, ben, call_back, cruz, dao, kim, omar, ring, rosa, rosa_again, street, tom,
 }
 
 fn whom(book: Book, volunteers: [Volunteer], minutes: Int) -> List<ContactId?> {

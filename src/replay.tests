@@ -1,5 +1,7 @@
 import ./campaign { Callback, ContactId, Outcome, Volunteer }
-import ./helpers { Spoken, ann, at, ben, cruz, dao, kim, luis, omar, rosa, rosa_again, street, tom }
+import ./helpers {
+  Person, Result, Who, ann, at, ben, cruz, dao, kim, luis, omar, rosa, rosa_again, street, tom,
+}
 import ./history { Event }
 import ./model { Model }
 import ./next_calls { Line, NextCall }
@@ -61,15 +63,12 @@ test "a log may use the first and the last minute of the calendar" {
     == [due]
 }
 
-type Who = Int where 0 <= it < 3
-type Person = Int where 0 <= it < 6
-type Delay = Int where -2 <= it <= 6  // In quarters of an hour, so that there are ties.
-type Result = talked | no_answer | call_back(Delay, Spoken) | do_not_call
+type QuarterHours = Int where -2 <= it <= 6  // There are few, so that callbacks often tie.
 
 type Move =
   | ask(Who, Person?)
-  | promise(Who, Person, Delay)
-  | report(Who, Result)
+  | promise(Who, Person, QuarterHours)
+  | report(Who, Result<QuarterHours>)
   | write_in(Person)
   | merge(Person, Person)
   | wait(u8)
@@ -108,7 +107,7 @@ fn Scribe.ask(edit self, volunteer: Volunteer, person: Person?) {
   @model.hear(contact, event, @now)
 }
 
-fn Scribe.report(edit self, name: Str, result: Result) {
+fn Scribe.report(edit self, name: Str, result: Result<QuarterHours>) {
   contact = @model.call_of(name) else return
   id = ids[@stands_for.find(contact) else panic("a record stands for itself")]
   (outcome, cells): (Outcome, Text) = match result {

@@ -1,9 +1,6 @@
 import ./campaign { Outcome }
-import ./helpers { ann, at, ben, call_back, cruz, kim, luis, omar, rosa, rosa_again, street, tom }
-
-fn ring(edit book: Book, contact: ContactId, outcome: Outcome, minutes: Int = 0) {
-  book.start_call("Ann", contact)
-  book.report("Ann", outcome, at(minutes))
+import ./helpers {
+  ann, at, ben, call_back, cruz, kim, luis, omar, ring, rosa, rosa_again, street, tom,
 }
 
 fn next_for(book: Book, volunteer: Volunteer, minutes: Int) -> ContactId? {

@@ -1,5 +1,6 @@
 import ./helpers {
-  Spoken, ann, at, ben, call_back, cruz, dao, kim, luis, omar, rosa, rosa_again, street, tom,
+  Person, Result, Spoken, Who, ann, at, ben, call_back, cruz, dao, kim, luis, omar, rosa,
+  rosa_again, street, tom,
 }
 import ./history { Event }
 import ./model { Model }
@@ -125,59 +126,23 @@ test "records that are misnumbered, or that change behind the book's back, are r
   expect shadow.close_evening(at(0)) fails :other_records
 }
 
-type Who = Int where 0 <= it < 3
-type Person = Int where 0 <= it < 6
-type Delay = Int where -5 <= it <= 90
-type Result = talked | no_answer | call_back(Delay, Spoken) | do_not_call
+type Minutes = Int where -5 <= it <= 90
 
 type Step =
   | ask(Who)
-  | ring(Who, Result)
-  | report(Who, Result)
+  | ring(Who, Result<Minutes>)
+  | report(Who, Result<Minutes>)
   | write_in(Person)
   | merge(Person, Person)
   | wait(u8)
   | next_evening
 
-fn outcome_of(result: Result, minutes: Int) -> Outcome {
+fn outcome_of(result: Result<Minutes>, minutes: Int) -> Outcome {
   match result {
     :talked => :talked
     :no_answer => :no_answer
     :call_back(delay, spoken) => call_back(minutes + delay, spoken.language)
     :do_not_call => :do_not_call
-  }
-}
-
-// Three volunteers work one street at once, with their calls overlapping in any order.
-test "whatever happens, the referee finds no fault in the new selection" (
-  lead: Version,
-  steps: List<Step>,
-) {
-  volunteers = [ann, ben, cruz]
-  var shadow = shadow_of_street(lead), minutes = 0
-  for step in steps {
-    now = at(minutes)
-    if step is :ask(who) | :ring(who, _) {
-      expect shadow.ask(volunteers[who], now).new_pick.faults == []
-    }
-
-    match step {
-      :ask(_) => {}
-      :ring(who, result) | :report(who, result) => {
-        shadow.report(
-          volunteers[who].name,
-          outcome_of(result, minutes),
-          now,
-        ) catch book.NotOnACall(_) {}
-      }
-      :write_in(person) => shadow.write_in(person, now)
-      :merge(kept, dropped) => shadow.merge(kept, dropped, now) catch book.MergeRefusal(_) {}
-      :wait(delay) => minutes += delay
-      :next_evening => {
-        shadow.close_evening(now)
-        minutes += 22 * 60
-      }
-    }
   }
 }
 
@@ -260,9 +225,9 @@ fn Comparison.check_referee(self, volunteer: Volunteer, now: Moment) {
   }
 }
 
-// Each step comes with whom the log gives the volunteer, if it's a request for a number.
-fn compare(lead: Version?, omar_speaks: Spoken, steps: [(Step, Person?)]) {
-  volunteers = [ann, cruz, dao]
+// Three volunteers work one street at once, with their calls overlapping in any order. Each step
+// comes with whom the log gives the volunteer, if it's a request for a number.
+fn compare(lead: Version?, volunteers: [Volunteer], omar_speaks: Spoken, steps: [(Step, Person?)]) {
   var contacts = street(), minutes = 0
   contacts[omar].language = omar_speaks.language
   var both = Comparison { shadow: Shadow(OldQueue.open(contacts), lead), model: Model(contacts) }
@@ -294,17 +259,25 @@ fn compare(lead: Version?, omar_speaks: Spoken, steps: [(Step, Person?)]) {
   }
 }
 
+// Two of these volunteers speak the same languages, and nobody can make a callback in Vietnamese.
+test "whatever happens, the referee finds no fault in the new selection" (
+  lead: Version,
+  steps: List<Step>,
+) {
+  compare(lead, [ann, ben, cruz], :english, steps.map(step => (step, none)))
+}
+
 test "whatever happens, the new selection, the referee and the histories agree with the model" (
   lead: Version,
   omar_speaks: Spoken,
   steps: List<Step>,
 ) {
-  compare(lead, omar_speaks, steps.map(step => (step, none)))
+  compare(lead, [ann, cruz, dao], omar_speaks, steps.map(step => (step, none)))
 }
 
 test "whoever a log rings, the new selection, the referee and the histories agree with the model" (
   omar_speaks: Spoken,
   steps: List<(Step, Person?)>,
 ) {
-  compare(none, omar_speaks, steps)
+  compare(none, [ann, cruz, dao], omar_speaks, steps)
 }

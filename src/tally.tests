@@ -1,10 +1,6 @@
-import ./helpers { ann, at, kim, rosa }
+import ./helpers { kim, rosa, turn_of }
 import ./referee { Fault }
 import ./shadow { Pick }
-
-fn turn_of(old_pick: Pick, new_pick: Pick) -> Turn {
-  Turn { at: at(0), volunteer: ann, old_pick, new_pick, callback: none, households: [], rung: none }
-}
 
 test "each version's faults are counted by rule, and only the new one's spoil the run" {
   right = Pick { contact: kim, faults: [] }

@@ -1,5 +1,5 @@
 import ./evenings { Plan }
-import ./helpers { ann, at, ben, call_back, cruz, omar, rosa, rosa_again, street }
+import ./helpers { ann, at, ben, call_back, cruz, omar, rosa, rosa_again, street, turn_of }
 import ./old_queue { OldQueue }
 import ./shadow { Shadow, Version }
 
@@ -47,19 +47,8 @@ test "a callback is printed with its terms, and one version may have nobody to r
 
 test "a fault is printed even if both versions make the same choice" {
   wrong = Pick { contact: omar, faults: [Fault { rule: :language, evidence: none }] }
-  turn = Turn {
-    at: at(0),
-    volunteer: ann,
-    old_pick: wrong,
-    new_pick: wrong,
-    callback: none,
-    households: [rosa, rosa_again, omar].map(member => Household {
-      members: [member],
-      entries: [],
-    }),
-    rung: omar,
-  }
-
+  households = [rosa, rosa_again, omar].map(member => Household { members: [member], entries: [] })
+  turn = Turn { ..turn_of(wrong, wrong), households }
   expect describe(Legend { contacts: street() }, turn)
       .count("WRONG: rings someone in a language they don't speak\n")
     == 2
