@@ -72,7 +72,7 @@ spec fn is_closed_to(book: Book, contact: ContactId, volunteer: Str) -> Bool {
 // The errands are those still to do.
 type Player { rng: Rng, town: Town, shadow: Shadow, errands: List<Errand> }
   claim is_latest_first(@errands)
-  claim @shadow.lead is not none
+  claim @shadow.lead is not :log
 
 spec fn is_latest_first(errands: [Errand]) -> Bool {
   every i in 0..errands.size {
@@ -130,7 +130,7 @@ pub fn play<E>(plan: Plan, on_turn: fn([Contact], Turn) fails E) {
   invented = Town.invent(edit rng, plan.households)
   errands = invent_errands(edit rng, invented, plan.evenings)
   spec planned = errands
-  both = Shadow(OldQueue.open(invented.contacts), plan.lead)
+  both = Shadow(OldQueue.open(invented.contacts), plan.lead.chooser)
   var player = Player { rng, town: invented, shadow: both, errands }
 
   for evening in 0..plan.evenings {

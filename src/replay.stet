@@ -95,7 +95,7 @@ pub fn play<E>(contacts: [Contact], steps: [Step], on_turn: fn(Turn) fails E) ->
     }
   }
 
-  var both = Shadow(OldQueue.open(contacts), none), unwanted_calls = List<Entry>()
+  var both = Shadow(OldQueue.open(contacts), :log), unwanted_calls = List<Entry>()
   spec first = both.book
   for done, step in steps {
     // Each unwanted call so far is listed.
@@ -123,7 +123,7 @@ pub fn play<E>(contacts: [Contact], steps: [Step], on_turn: fn(Turn) fails E) ->
 
 // Returns none unless the step is a request for a number.
 fn follow(edit both: Shadow, step: Step) -> Turn? {
-  proved require both.lead is none
+  proved require both.lead is :log
 
   // Each line does what it says, and the logged call is the one that's rung.
   claim if succeeds {
@@ -171,7 +171,7 @@ fn follow(edit both: Shadow, step: Step) -> Turn? {
   }
 
   match step.action {
-    :asks(volunteer, given) => return both.ask(volunteer, step.at, given)
+    :asks(volunteer, given) => return both.ask(volunteer, step.at, :logged(given))
     :reports(volunteer, outcome) => both.report(volunteer, outcome, step.at)
     :write_in(contact) => both.write_in(contact, step.at)
     :merge(kept, dropped) => both.merge(kept, dropped, step.at) catch book.MergeRefusal(_) {

@@ -8,9 +8,20 @@ import ./old_queue { OldQueue }
 import ./referee { Fault, Referee }
 import ./selection { can_ring_fresh }
 
-pub type Version = old | new
+// Whoever has a pick for a request. The log only has one in a replay.
+pub type Chooser = log | old | new
 
-// What one version would do. A contact of none sends the volunteer away.
+// The choosers that can lead an invented evening.
+pub table Version | chooser: Chooser {
+  old             | :old
+  new             | :new
+}
+
+// Where a request for a number comes from. A log also says whom the volunteer was given, which is
+// none if they were sent away.
+pub type Origin = invented | logged(given: ContactId?)
+
+// What one chooser would do. A contact of none sends the volunteer away.
 pub data Pick { contact: ContactId?, faults: List<Fault> }
 
 // One request for a number.
@@ -33,13 +44,13 @@ pub fn Turn.has_fault(self) -> Bool {
 }
 
 pub type Shadow {
-  pub readonly lead: Version?,
+  pub readonly lead: Chooser,  // Whose pick is rung.
   queue: OldQueue,
   pub readonly book: Book,
   referee: Referee,
 }
   // While the new selection leads, no household is ever with two volunteers.
-  claim if @lead is some(:new) { @book.has_one_volunteer_per_household() }
+  claim if @lead is :new { @book.has_one_volunteer_per_household() }
 
   // The lead never changes, and whoever is covered by a request not to be called stays covered.
   claim every method {
@@ -64,7 +75,7 @@ pub table WrongAnswer | message: LogLine {
 }
 
 // The contact records are the queue's, which mustn't have been used yet.
-pub fn Shadow.new(take queue: OldQueue, lead: Version?) -> Shadow {
+pub fn Shadow.new(take queue: OldQueue, lead: Chooser) -> Shadow {
   claim if succeeds { result.lead == lead }
 
   contacts = queue.contacts()
@@ -78,13 +89,18 @@ pub fn Shadow.new(take queue: OldQueue, lead: Version?) -> Shadow {
 // This includes the records that have been merged away.
 pub fn Shadow.contacts(self) -> [Contact] { @referee.history.contacts }
 
-// A volunteer who asks without reporting has given up on their last call. In a replay,
-// `logged` is whom they were really given.
-pub fn Shadow.ask(edit self, volunteer: Volunteer, now: Moment, logged: ContactId? = none) -> Turn {
-  require logged is not some(contact) or (@lead is none and is_on_file(@book.records, contact))
+// A volunteer who asks without reporting has given up on their last call.
+pub fn Shadow.ask(
+  edit self,
+  volunteer: Volunteer,
+  now: Moment,
+  origin: Origin = :invented,
+) -> Turn {
+  require (origin is :logged(_)) == (@lead is :log)
+  require origin is not :logged(some(contact)) or is_on_file(@book.records, contact)
 
   // While the new selection leads, nobody is rung who's covered by a request not to be called.
-  claim if succeeds and @lead is some(:new) and result.rung is some(contact) {
+  claim if succeeds and @lead is :new and result.rung is some(contact) {
     contact < @book.records.size and not @book.is_stopped(contact)
   }
 
@@ -153,9 +169,13 @@ pub fn Shadow.ask(edit self, volunteer: Volunteer, now: Moment, logged: ContactI
 
   claim if succeeds {
     match @lead {
-      some(:new) => result.rung == result.new_pick.contact and result.log_pick is none
-      some(:old) => result.rung == result.old_pick.contact and result.log_pick is none
-      none => result.rung == logged and result.log_pick is some(pick) and pick.contact == logged
+      :new => result.rung == result.new_pick.contact and result.log_pick is none
+      :old => result.rung == result.old_pick.contact and result.log_pick is none
+      :log => {
+        origin == :logged(result.rung)
+          and result.log_pick is some(pick)
+          and pick.contact == result.rung
+      }
     }
   }
 
@@ -180,7 +200,11 @@ pub fn Shadow.ask(edit self, volunteer: Volunteer, now: Moment, logged: ContactI
   new_choice = selection.choose(@book, volunteer, now)
   old_pick = @judged(old_choice, volunteer, now)
   new_pick = @judged(new_choice?.contact(), volunteer, now)
-  log_pick: Pick? = if @lead is none { @judged(logged, volunteer, now) } else { none }
+  log_pick: Pick? = match origin {
+    :logged(given) => @judged(given, volunteer, now)
+    :invented => none
+  }
+
   picks: List<Pick> = if log_pick is some(pick) {
     [pick, old_pick, new_pick]
   } else {
@@ -196,9 +220,9 @@ pub fn Shadow.ask(edit self, volunteer: Volunteer, now: Moment, logged: ContactI
     callback: if new_choice is some(:callback(promise)) { promise.callback } else { none },
     households: households_named(@referee.history, picks),
     rung: match @lead {
-      some(:old) => old_pick.contact
-      some(:new) => new_pick.contact
-      none => logged
+      :log => log_pick?.contact
+      :old => old_pick.contact
+      :new => new_pick.contact
     },
   }
 
@@ -270,7 +294,7 @@ pub fn Shadow.write_in(edit self, contact: ContactId, now: Moment) {
   @referee.witness(Entry { at: now, contact, event: :wrote_in })
 }
 
-// A logged merge has already happened, so in a replay it never waits for a call.
+// A logged merge has already happened, so it never waits for a call.
 pub fn Shadow.merge(edit self, kept: ContactId, dropped: ContactId, now: Moment) {
   claim if succeeds { book.is_merged(old @book, @book, kept, dropped) }
   claim if fails book.MergeRefusal(_) { identical(@book, old @book) }
@@ -278,10 +302,10 @@ pub fn Shadow.merge(edit self, kept: ContactId, dropped: ContactId, now: Moment)
     == (kept == dropped
       or (old @book).records[kept].is_merged_away
       or (old @book).records[dropped].is_merged_away
-      or (@lead is not none and (old @book).are_on_separate_calls(kept, dropped)))
+      or (@lead is not :log and (old @book).are_on_separate_calls(kept, dropped)))
 
   // Any other merge that has to wait for two calls still has to.
-  claim if @lead is not none {
+  claim if @lead is not :log {
     every a in 0..@book.records.size {
       every b in 0..@book.records.size {
         if (old @book).are_on_separate_calls(a, b) { @book.are_on_separate_calls(a, b) }
@@ -298,7 +322,7 @@ pub fn Shadow.merge(edit self, kept: ContactId, dropped: ContactId, now: Moment)
     }
   }
 
-  @book.merge(kept, dropped, can_wait: @lead is not none)
+  @book.merge(kept, dropped, can_wait: @lead is not :log)
   @queue.merge(kept, dropped)
   @referee.witness(Entry { at: now, contact: dropped, event: :merged_into(kept) })
 }

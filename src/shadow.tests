@@ -7,12 +7,12 @@ import ./model { Model }
 import ./old_queue { Legacy }
 import ./referee { Rule }
 
-fn shadow_of_street(lead: Version?) -> Shadow { Shadow(OldQueue.open(street()), lead) }
+fn shadow_of_street(lead: Chooser) -> Shadow { Shadow(OldQueue.open(street()), lead) }
 
 fn Pick.broken(self) -> List<Rule> { @faults.map(fault => fault.rule) }
 
 test "the old queue would ring a lodger during another call, and the leader's choice is rung" {
-  (lead, rung) = each((Version.old, tom), (Version.new, kim))
+  (lead, rung) = each((Chooser.old, tom), (Chooser.new, kim))
   var shadow = shadow_of_street(lead)
   expect shadow.ask(ann, at(0)).rung == rosa
 
@@ -64,7 +64,7 @@ test "an unreported call ends when its volunteer asks again, or when the evening
 }
 
 test "the old queue is asked, and told of the call, with the request's own volunteer and time" {
-  var shadow = shadow_of_street(each(Version.all))
+  var shadow = shadow_of_street(each(Version.all).chooser)
   _ = shadow.ask(ann, at(3))
   turn = shadow.ask(cruz, at(7))
   expect last Legacy.choose(volunteer: cruz, now: at(7)) returned turn.old_pick.contact
@@ -85,22 +85,22 @@ test "a household that only a fault names is shown too" {
 }
 
 test "in a replay the logged call is judged and rung, and its household comes first" {
-  var shadow = shadow_of_street(none)
+  var shadow = shadow_of_street(:log)
   shadow.write_in(omar, at(0))
-  turn = shadow.ask(ann, at(1), logged: omar)
+  turn = shadow.ask(ann, at(1), :logged(omar))
   expect turn.log_pick?.broken() == [:do_not_call] and not turn.differs()
   expect turn.households.map(household => household.members[0]) == [omar, rosa]
   expect shadow.book.calls == [Call { volunteer: "Ann", contact: omar }]
   expect Legacy.start_call.calls.map(call => call.args.contact) == [omar]
 
-  expect shadow.ask(ann, at(2)).log_pick == Pick { contact: none, faults: [] }
+  expect shadow.ask(ann, at(2), :logged(none)).log_pick == Pick { contact: none, faults: [] }
   expect shadow.book.calls == []
 }
 
 test "a logged merge is made while both households are on a call, and both calls count" {
-  var shadow = shadow_of_street(none)
-  _ = shadow.ask(ann, at(0), logged: rosa)
-  _ = shadow.ask(ben, at(0), logged: rosa_again)
+  var shadow = shadow_of_street(:log)
+  _ = shadow.ask(ann, at(0), :logged(rosa))
+  _ = shadow.ask(ben, at(0), :logged(rosa_again))
   shadow.merge(rosa, rosa_again, at(1))
 
   (first, second) = each(("Ann", "Ben"), ("Ben", "Ann"))
@@ -108,11 +108,11 @@ test "a logged merge is made while both households are on a call, and both calls
   expect shadow.judged(kim, cruz, at(2)).broken().has(:one_volunteer)
   shadow.report(second, call_back(30), at(3))
   expect shadow.book.records[rosa].attempts == 2
-  expect shadow.ask(cruz, at(30)).new_pick.contact == rosa
+  expect shadow.ask(cruz, at(30), :logged(none)).new_pick.contact == rosa
 }
 
 test "a choice that isn't on file is refused" {
-  var shadow = shadow_of_street(each(Version.all))
+  var shadow = shadow_of_street(each(Version.all).chooser)
   shadow.merge(rosa, rosa_again, at(0))
   Legacy.choose.answer_next(each(rosa_again, 6))
   expect shadow.ask(ann, at(0)) fails :unknown_choice
@@ -165,16 +165,16 @@ fn Comparison.household_of(self, contact: ContactId) -> Household {
   Household { members, entries: @log.filter(entry => members.has(entry.contact)) }
 }
 
-fn Comparison.ask(edit self, volunteer: Volunteer, now: Moment, logged: ContactId?) {
+fn Comparison.ask(edit self, volunteer: Volunteer, now: Moment, origin: Origin) {
   @expect_report(volunteer.name, :unfinished, now)
-  turn = @shadow.ask(volunteer, now, logged)
+  turn = @shadow.ask(volunteer, now, origin)
   expect turn.at == now and turn.volunteer == volunteer
   expect turn.new_pick == Pick { contact: @model.next_for(volunteer, now), faults: [] }
   expect turn.callback == @model.next_callback(volunteer, now).map(owed => owed.1)
   expect turn.old_pick.broken() == @model.broken_by(turn.old_pick.contact, volunteer, now)
 
   var picks: List<Pick> = [turn.old_pick, turn.new_pick]
-  if @shadow.lead is none {
+  if origin is :logged(logged) {
     pick = turn.log_pick else panic("a replay judges the logged call")
     expect pick.contact == logged and turn.rung == logged
     expect pick.broken() == @model.broken_by(logged, volunteer, now)
@@ -203,7 +203,7 @@ fn Comparison.report(edit self, volunteer: Str, outcome: Outcome, now: Moment) {
 fn Comparison.merge(edit self, kept: ContactId, dropped: ContactId, now: Moment) {
   if kept == dropped or not [kept, dropped].all(id => @model.on_file().has(id)) {
     expect @shadow.merge(kept, dropped, now) fails book.MergeRefusal(:not_two_records)
-  } else if @shadow.lead is not none and @model.must_merge_wait(kept, dropped) {
+  } else if @shadow.lead is not :log and @model.must_merge_wait(kept, dropped) {
     expect @shadow.merge(kept, dropped, now) fails book.MergeRefusal(:both_on_a_call)
   } else {
     @shadow.merge(kept, dropped, now)
@@ -227,7 +227,7 @@ fn Comparison.check_referee(self, volunteer: Volunteer, now: Moment) {
 
 // Three volunteers work one street at once, with their calls overlapping in any order. Each step
 // comes with whom the log gives the volunteer, if it's a request for a number.
-fn compare(lead: Version?, volunteers: [Volunteer], omar_speaks: Spoken, steps: [(Step, Person?)]) {
+fn compare(lead: Chooser, volunteers: [Volunteer], omar_speaks: Spoken, steps: [(Step, Person?)]) {
   var contacts = street(), minutes = 0
   contacts[omar].language = omar_speaks.language
   var both = Comparison { shadow: Shadow(OldQueue.open(contacts), lead), model: Model(contacts) }
@@ -235,7 +235,7 @@ fn compare(lead: Version?, volunteers: [Volunteer], omar_speaks: Spoken, steps: 
     now = at(minutes)
     if step is :ask(who) | :ring(who, _) {
       logged = both.model.on_file().first_where(id => id == person_given)
-      both.ask(volunteers[who], now, logged)
+      both.ask(volunteers[who], now, if lead is :log { :logged(logged) } else { :invented })
     }
 
     match step {
@@ -264,7 +264,7 @@ test "whatever happens, the referee finds no fault in the new selection" (
   lead: Version,
   steps: List<Step>,
 ) {
-  compare(lead, [ann, ben, cruz], :english, steps.map(step => (step, none)))
+  compare(lead.chooser, [ann, ben, cruz], :english, steps.map(step => (step, none)))
 }
 
 test "whatever happens, the new selection, the referee and the histories agree with the model" (
@@ -272,12 +272,12 @@ test "whatever happens, the new selection, the referee and the histories agree w
   omar_speaks: Spoken,
   steps: List<Step>,
 ) {
-  compare(lead, [ann, cruz, dao], omar_speaks, steps.map(step => (step, none)))
+  compare(lead.chooser, [ann, cruz, dao], omar_speaks, steps.map(step => (step, none)))
 }
 
 test "whoever a log rings, the new selection, the referee and the histories agree with the model" (
   omar_speaks: Spoken,
   steps: List<(Step, Person?)>,
 ) {
-  compare(none, [ann, cruz, dao], omar_speaks, steps)
+  compare(:log, [ann, cruz, dao], omar_speaks, steps)
 }

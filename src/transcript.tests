@@ -56,9 +56,9 @@ test "a fault is printed even if both versions make the same choice" {
 }
 
 test "a logged call is printed if it breaks a rule, and not just for being another choice" {
-  var both = Shadow(OldQueue.open(street()), none)
-  first = both.ask(ann, at(0), logged: omar)
-  second = both.ask(ben, at(1), logged: omar)
+  var both = Shadow(OldQueue.open(street()), :log)
+  first = both.ask(ann, at(0), :logged(omar))
+  second = both.ask(ben, at(1), :logged(omar))
   legend = Legend { contacts: street() }
   expect describe(legend, first) == ""
   expect describe(legend, second).lines()[..6] == [
