@@ -107,11 +107,11 @@ fn run_evenings(plan: Plan) -> Tally {
     after Shadow.ask returned asked { transcript.describe(turn: asked) called }
   }
 
-  var totals = Tally()
+  var totals = Tally.for_evenings()
   io.with_stdout(print => {
     evenings.play(plan, (contacts, turn) => {
       totals.add(turn)
-      print(transcript.describe(Legend { contacts }, turn))
+      print(transcript.describe(Legend.for_evenings(contacts), turn))
     })
 
     print(totals.summary())
@@ -144,8 +144,8 @@ fn run_replay(file: ContactFile, steps: [Step], tonight: Roster?) -> Tally {
     any next_calls.list returned lines { transcript.describe_next_calls(lines: lines) called }
   }
 
-  legend = Legend { contacts: file.contacts, ids: file.ids[..] }
-  var totals = Tally(has_log: true)
+  legend = Legend.for_replay(file.contacts, file.ids)
+  var totals = Tally.for_replay()
   io.with_stdout(print => {
     findings = replay.play(file.contacts, steps, turn => {
       totals.add(turn)

@@ -64,7 +64,7 @@ test "an exception in Python ends a replay before its lists" {
 
 test "a fault in the new selection would exit with 1" with Log = FakeLog.new() {
   wrong = Pick { contact: rosa, faults: [Fault { rule: :language, evidence: none }] }
-  var totals = Tally()
+  var totals = Tally.for_evenings()
   totals.add(turn_of(wrong, wrong))
   expect exit_code(totals) == 1 and Log.lines == ["who-next: the new selection broke a rule"]
 }

@@ -1,10 +1,10 @@
 // Counts what the two versions did, for the summary at the end of a run.
 import unicode
 import ./referee { Rule }
-import ./shadow { Turn }
+import ./shadow { Chooser, Turn }
 
 pub type Tally {
-  has_log: Bool,
+  columns: List<Chooser>,
   requests: Int = 0,
   differences: Int = 0,
   log_faults: Map<Rule, Int> = Map(),
@@ -12,7 +12,8 @@ pub type Tally {
   new_faults: Map<Rule, Int> = Map(),
 }
 
-pub fn Tally.new(has_log: Bool = false) -> Tally { Tally { has_log } }
+pub fn Tally.for_evenings() -> Tally { Tally { columns: [:old, :new] } }
+pub fn Tally.for_replay() -> Tally { Tally { columns: [:log, :old, :new] } }
 
 pub fn Tally.add(edit self, turn: Turn) {
   claim @is_new_faultless() == ((old self).is_new_faultless() and turn.new_pick.faults.is_empty())
@@ -29,19 +30,19 @@ pub fn Tally.add(edit self, turn: Turn) {
 
 pub fn Tally.is_new_faultless(self) -> Bool { @new_faults.is_empty() }
 
-pub fn Tally.summary(self) -> Text {
-  var rows: List<List<Text>> = [["How often each version", "log", "old", "new"]]
-  for rule in Rule.all {
-    rows.push([
-      "  {rule.breach}",
-      "{@log_faults.get(rule) else 0}",
-      "{@old_faults.get(rule) else 0}",
-      "{@new_faults.get(rule) else 0}",
-    ])
+fn Tally.times_broken(self, rule: Rule, chooser: Chooser) -> Int {
+  match chooser {
+    :log => @log_faults.get(rule) else 0
+    :old => @old_faults.get(rule) else 0
+    :new => @new_faults.get(rule) else 0
   }
+}
 
-  if not @has_log {
-    for edit row in rows { _ = row.remove(1) }
+pub fn Tally.summary(self) -> Text {
+  headings = @columns.map(chooser => Text(chooser.name))
+  var rows: List<List<Text>> = [["How often each version"] + headings]
+  for rule in Rule.all {
+    rows.push(["  {rule.breach}"] + @columns.map(chooser => "{@times_broken(rule, chooser)}"))
   }
 
   "The two versions differed on {@differences} of {@requests} requests for a number.\n"

@@ -5,7 +5,7 @@ import ./shadow { Pick }
 test "each version's faults are counted by rule, and only the new one's spoil the run" {
   right = Pick { contact: kim, faults: [] }
   wrong = Pick { contact: rosa, faults: [Fault { rule: :language, evidence: none }] }
-  var tally = Tally()
+  var tally = Tally.for_evenings()
   tally.add(turn_of(right, right))
   tally.add(turn_of(wrong, right))
   expect tally.is_new_faultless()
@@ -27,7 +27,7 @@ test "each version's faults are counted by rule, and only the new one's spoil th
 test "a log's faults have a column of their own, and don't spoil the run" {
   right = Pick { contact: kim, faults: [] }
   wrong = Pick { contact: rosa, faults: [Fault { rule: :do_not_call, evidence: none }] }
-  var tally = Tally(has_log: true)
+  var tally = Tally.for_replay()
   tally.add(Turn { ..turn_of(right, right), log_pick: wrong })
   expect tally.is_new_faultless()
   expect tally.summary().lines()[..3] == [

@@ -8,9 +8,21 @@ import ./replay { Findings }
 import ./shadow { Pick, Turn }
 import ./wall_clock
 
-// How records and times are named. `ids` are a real contact file's own, in its order. Without them
-// a record goes by its position, and a day by its number.
-pub data Legend { contacts: [Contact], ids: [Text]? = none }
+// What the output calls records and times.
+pub type Legend { contacts: [Contact], name_style: NameStyle, clock_style: ClockStyle }
+
+// A real contact file's own ids are in its order.
+type NameStyle = positions | ids([Text])
+
+type ClockStyle = day_numbers | dates
+
+pub fn Legend.for_evenings(contacts: [Contact]) -> Legend {
+  Legend { contacts, name_style: :positions, clock_style: :day_numbers }
+}
+
+pub fn Legend.for_replay(contacts: [Contact], ids: [Text]) -> Legend {
+  Legend { contacts, name_style: :ids(ids), clock_style: :dates }
+}
 
 // Returns nothing if the two versions agree and the referee has no complaint.
 pub fn describe(legend: Legend, turn: Turn) -> Text {
@@ -118,13 +130,20 @@ fn Legend.terms(self, callback: Callback) -> Text {
 }
 
 fn Legend.name(self, contact: ContactId) -> Text {
-  id = if @ids is some(ids) { ids[contact] } else { "{contact}" }
+  id = match @name_style {
+    :positions => "{contact}"
+    :ids(ids) => ids[contact]
+  }
+
   "{@contacts[contact].first_name} {@contacts[contact].last_name} #{id}"
 }
 
 fn Legend.clock(self, moment: Moment) -> Text {
-  if @ids is not none { return wall_clock.format(moment) }
+  match @clock_style {
+    :dates => wall_clock.format(moment)
 
-  // An invented campaign's first day begins at the epoch.
-  "day {moment.seconds() / (24 * 60 * 60) + 1} {wall_clock.hour_and_minute(moment)}"
+    // An invented campaign's first day begins at the epoch.
+    :day_numbers =>
+      "day {moment.seconds() / (24 * 60 * 60) + 1} {wall_clock.hour_and_minute(moment)}"
+  }
 }

@@ -5,7 +5,7 @@ import ./shadow { Shadow, Version }
 
 fn ask(edit both: Shadow, volunteer: campaign.Volunteer, minutes: Int) -> Text {
   turn = both.ask(volunteer, at(minutes))
-  describe(Legend { contacts: both.contacts() }, turn)
+  describe(Legend.for_evenings(both.contacts()), turn)
 }
 
 test "a differing choice is printed with both households" {
@@ -49,17 +49,17 @@ test "a fault is printed even if both versions make the same choice" {
   wrong = Pick { contact: omar, faults: [Fault { rule: :language, evidence: none }] }
   households = [rosa, rosa_again, omar].map(member => Household { members: [member], entries: [] })
   turn = Turn { ..turn_of(wrong, wrong), households }
-  expect describe(Legend { contacts: street() }, turn)
+  expect describe(Legend.for_evenings(street()), turn)
       .count("WRONG: rings someone in a language they don't speak\n")
     == 2
-  expect describe(Legend { contacts: street() }, turn).count("household: ") == 3
+  expect describe(Legend.for_evenings(street()), turn).count("household: ") == 3
 }
 
 test "a logged call is printed if it breaks a rule, and not just for being another choice" {
   var both = Shadow(OldQueue.open(street()), :log)
   first = both.ask(ann, at(0), :logged(omar))
   second = both.ask(ben, at(1), :logged(omar))
-  legend = Legend { contacts: street() }
+  legend = Legend.for_evenings(street())
   expect describe(legend, first) == ""
   expect describe(legend, second).lines()[..6] == [
     "day 1 18:01  Ben (English) asks for a number",
@@ -74,7 +74,7 @@ test "a logged call is printed if it breaks a rule, and not just for being anoth
 test "a real file's records go by its own ids, and its times by their dates" {
   ids: List<Text> = ["V9"]
   entry = Entry { at: at(0), contact: rosa, event: :reported("Ann", call_back(24 * 60 + 5)) }
-  expect describe_entry(Legend { contacts: street(), ids: ids[..] }, entry)
+  expect describe_entry(Legend.for_replay(street(), ids), entry)
     == "Ann promises Rosa Diaz #V9 a callback in English, due 1970-01-02 18:05"
 }
 
@@ -91,14 +91,14 @@ test "a request to the office, a merge and each report but a callback are put in
     ),
   )
 
-  expect describe_entry(Legend { contacts: street() }, Entry { at: at(0), contact: rosa, event })
+  expect describe_entry(Legend.for_evenings(street()), Entry { at: at(0), contact: rosa, event })
     == words
 }
 
 test "on whole evenings, every fault is printed, with each member and entry of its households" {
   plan = Plan { seed: 3, evenings: 3, households: 40, volunteers: 4, lead: each(Version.all) }
   evenings.play(plan, (contacts, turn) => {
-    legend = Legend { contacts }
+    legend = Legend.for_evenings(contacts)
     text = describe(legend, turn)
     faults = turn.old_pick.faults + turn.new_pick.faults
     if faults.is_empty() and turn.old_pick.contact == turn.new_pick.contact { return }

@@ -22,10 +22,10 @@ test "every differing choice is printed, and then the summary" {
 }
 
 test "the output is each request's description, in order, and then the summary of them all" {
-  var expected = "", totals = Tally()
+  var expected = "", totals = Tally.for_evenings()
   plan = Plan { seed: 1, evenings: 3, households: 120, volunteers: 4, lead: :old }
   evenings.play(plan, (contacts, turn) => {
-    expected += transcript.describe(Legend { contacts }, turn)
+    expected += transcript.describe(Legend.for_evenings(contacts), turn)
     totals.add(turn)
   })
 
