@@ -37,7 +37,7 @@ test "the referee never finds a fault in the new selection" (
   households: Street,
 ) {
   for turn in turns_of(Plan { seed, evenings: 2, households, volunteers, lead }) {
-    expect turn.new_pick.faults == []
+    expect turn.new_faults == []
   }
 }
 
@@ -146,7 +146,7 @@ test "a request that's reported after the last number is handed out still counts
   var seat = Seat { volunteer: everyone, free_at: minute, to_report: :do_not_call }
   expect player.take_turn(edit seat, 0, minute) is none
   expect player.shadow.book.calls == []
-  expect player.shadow.ask(everyone, time_of(9, 0)).new_pick.contact is none
+  expect player.shadow.ask(everyone, time_of(9, 0)).new_choice is none
 }
 
 test "each evening hands out numbers from 18:00 to 20:00, and has no call open after 20:25" {
@@ -220,7 +220,7 @@ test "on whole evenings, each new choice and each verdict is the model's" (
     match heard {
       :asked => {
         turn = turns.pop() else panic("a request for a number wasn't passed on")
-        expect turn.new_pick.contact == model.next_for(turn.volunteer, turn.at)
+        expect turn.new_choice == model.next_for(turn.volunteer, turn.at)
         expect turn.old_pick.faults.map(fault => fault.rule)
           == model.broken_by(turn.old_pick.contact, turn.volunteer, turn.at)
       }

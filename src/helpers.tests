@@ -1,6 +1,7 @@
 // The people, volunteers and helpers that tests share.
 import ./book { Book }
 import ./campaign { Callback, Contact, ContactId, Language, Outcome, Volunteer }
+import ./selection { Choice }
 import ./shadow { Pick, Turn }
 
 // Generated tests draw from just a few languages, so that people often share one.
@@ -69,8 +70,8 @@ pub fn turn_of(old_pick: Pick, new_pick: Pick) -> Turn {
     at: at(0),
     volunteer: ann,
     old_pick,
-    new_pick,
-    callback: none,
+    new_choice: new_pick.contact.map(contact => Choice.fresh(contact, "English")),
+    new_faults: new_pick.faults,
     households: [],
     rung: old_pick.contact,
   }

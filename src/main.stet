@@ -79,7 +79,7 @@ fn job_of(options: Options) -> Job {
 
 fn run(job: Job) -> Tally {
   claim if succeeds {
-    result.is_new_faultless() == every Shadow.ask returned turn { turn.new_pick.faults.is_empty() }
+    result.is_new_faultless() == every Shadow.ask returned turn { turn.new_faults.is_empty() }
   }
 
   claim if succeeds {
@@ -95,11 +95,11 @@ fn run(job: Job) -> Tally {
 fn run_evenings(plan: Plan) -> Tally {
   // These are the halves of one equation, which is too slow to prove whole here.
   claim if succeeds and result.is_new_faultless() {
-    every Shadow.ask returned turn { turn.new_pick.faults.is_empty() }
+    every Shadow.ask returned turn { turn.new_faults.is_empty() }
   }
 
   claim if succeeds and not result.is_new_faultless() {
-    any Shadow.ask returned turn { not turn.new_pick.faults.is_empty() }
+    any Shadow.ask returned turn { not turn.new_faults.is_empty() }
   }
 
   // Every request is described, even one where both versions are wrong, which no test can cause.
@@ -122,7 +122,7 @@ fn run_evenings(plan: Plan) -> Tally {
 
 fn run_replay(file: ContactFile, steps: [Step], tonight: Roster?) -> Tally {
   claim if succeeds {
-    result.is_new_faultless() == every Shadow.ask returned turn { turn.new_pick.faults.is_empty() }
+    result.is_new_faultless() == every Shadow.ask returned turn { turn.new_faults.is_empty() }
   }
 
   claim if succeeds {

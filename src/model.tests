@@ -1,8 +1,10 @@
 // A slow, plain statement of the rules in NOTES.md, for tests to compare with. It shares no code
 // with the book, the selection or the referee, and mustn't come to.
+import ./book { Promise }
 import ./campaign { Callback, Contact, ContactId, Language, Outcome, Volunteer }
 import ./history { Event }
 import ./referee { Rule }
+import ./selection { Choice }
 
 // Each person has their own copy of whatever is true of their household.
 data Person {
@@ -40,8 +42,6 @@ pub fn Model.on_file(self) -> List<ContactId> {
 }
 
 pub fn Model.housemates(self, contact: ContactId) -> List<ContactId> { @people[contact].housemates }
-
-pub fn Model.language_of(self, contact: ContactId) -> Language { @people[contact].language }
 
 pub fn Model.call_of(self, volunteer: Str) -> ContactId? { try @calls.get(volunteer) }
 
@@ -125,7 +125,7 @@ fn Model.due_for(self, volunteer: Volunteer, now: Moment) -> List<(ContactId, Ca
 }
 
 // Returns the callback that this volunteer has to make next, if there is one.
-pub fn Model.next_callback(self, volunteer: Volunteer, now: Moment) -> (ContactId, Callback)? {
+fn Model.next_callback(self, volunteer: Volunteer, now: Moment) -> (ContactId, Callback)? {
   due = @due_for(volunteer, now).sorted_by(((_, callback)) => callback.due)
   try due.first_where(((id, _)) => not @people[id].is_stopped and not @is_on_a_call(id))
 }
@@ -147,14 +147,17 @@ pub fn Model.broken_by(self, choice: ContactId?, volunteer: Volunteer, now: Mome
 }
 
 // Returns the one right choice, which is none only if there's nobody to ring.
-pub fn Model.next_for(self, volunteer: Volunteer, now: Moment) -> ContactId? {
-  if @next_callback(volunteer, now) is some((contact, _)) { return contact }
+pub fn Model.next_for(self, volunteer: Volunteer, now: Moment) -> Choice? {
+  if @next_callback(volunteer, now) is some((contact, callback)) {
+    return :callback(Promise { contact, callback })
+  }
+
   for attempts in 0..3 {
     for id in @on_file() {
       if @people[id].attempts == attempts
           and not @people[id].has_talked
           and @broken_by(id, volunteer, now).is_empty() {
-        return id
+        return :fresh(id, @people[id].language)
       }
     }
   }

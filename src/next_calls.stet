@@ -1,13 +1,10 @@
 // Whom each volunteer rings first, once a replay has reached the end of its log.
-import ./book { Book, Call, Promise, is_on_file }
-import ./campaign { ContactId, Language, Volunteer, have_different_names }
-import ./selection
+import ./book { Book, Call, is_on_file }
+import ./campaign { ContactId, Volunteer, have_different_names }
+import ./selection { Choice }
 
-// `due` is a callback's time, and is none for a fresh call.
-pub data NextCall { contact: ContactId, language: Language, due: Moment? }
-
-// A call of none sends the volunteer away.
-pub data Line { volunteer: Text, call: NextCall? }
+// A choice of none sends the volunteer away.
+pub data Line { volunteer: Text, choice: Choice? }
 
 spec fn has_the_same_households(before: Book, after: Book) -> Bool {
   after.records.size == before.records.size and every id, was in before.records {
@@ -24,7 +21,7 @@ spec fn is_named(volunteers: [Volunteer], name: Str) -> Bool {
 // Says whether the household is on a line above, or with a volunteer who isn't named.
 spec fn is_taken(book: Book, volunteers: [Volunteer], above: [Line], contact: ContactId) -> Bool {
   (any line in above {
-    line.call is some(call) and book.are_housemates(contact, call.contact)
+    line.choice is some(choice) and book.are_housemates(contact, choice.contact())
   })
     or any call in book.calls {
       book.are_housemates(contact, call.contact) and not is_named(volunteers, call.volunteer)
@@ -37,14 +34,14 @@ spec fn puts_callbacks_first(
   above: [Line],
   volunteer: Volunteer,
   now: Moment,
-  given: NextCall?,
+  given: Choice?,
 ) -> Bool {
   every promise in book.promises {
     if promise.callback.due <= now
         and volunteer.languages.has(promise.callback.language)
         and not book.is_stopped(promise.contact)
         and not is_taken(book, volunteers, above, promise.contact) {
-      given is some(call) and call.due is some(due) and due <= promise.callback.due
+      given is some(:callback(kept)) and kept.callback.due <= promise.callback.due
     }
   }
 }
@@ -58,26 +55,27 @@ pub fn list(take book: Book, volunteers: [Volunteer], now: Moment) -> List<Line>
   claim result.size == volunteers.size
   claim every i, line in result {
     line.volunteer == volunteers[i].name
-      and (line.call is not some(call) or volunteers[i].languages.has(call.language))
+      and (line.choice is not some(choice) or choice.is_spoken_by(volunteers[i]))
   }
 
   // I'm never on the list after anyone in my household has asked not to be called.
   claim every line in result {
-    if line.call is some(call) {
-      is_on_file((old book).records, call.contact) and not (old book).is_stopped(call.contact)
+    if line.choice is some(choice) {
+      is_on_file((old book).records, choice.contact())
+        and not (old book).is_stopped(choice.contact())
     }
   }
 
   // Nor am I given to a volunteer while another has my household, from the list or from the log.
   claim every i, line in result {
-    if line.call is some(call) {
-      not is_taken(old book, volunteers, result[..i], call.contact)
+    if line.choice is some(choice) {
+      not is_taken(old book, volunteers, result[..i], choice.contact())
     }
   }
 
   // A due callback comes first, and the longest overdue comes first.
   claim every i, line in result {
-    puts_callbacks_first(old book, volunteers, result[..i], volunteers[i], now, line.call)
+    puts_callbacks_first(old book, volunteers, result[..i], volunteers[i], now, line.choice)
   }
 
   close_calls(edit book, volunteers, now)
@@ -87,8 +85,8 @@ pub fn list(take book: Book, volunteers: [Volunteer], now: Moment) -> List<Line>
     invariant lines.size == done and every i, line in lines { line.volunteer == volunteers[i].name }
     invariant has_the_same_households(old book, book)
     invariant every line in lines {
-      if line.call is some(call) {
-        book.calls.has(Call { volunteer: line.volunteer, contact: call.contact })
+      if line.choice is some(choice) {
+        book.calls.has(Call { volunteer: line.volunteer, contact: choice.contact() })
       }
     }
 
@@ -99,8 +97,8 @@ pub fn list(take book: Book, volunteers: [Volunteer], now: Moment) -> List<Line>
     invariant every call in book.calls {
       (any line in lines {
         line.volunteer == call.volunteer
-          and line.call is some(given)
-          and given.contact == call.contact
+          and line.choice is some(choice)
+          and choice.contact() == call.contact
       }) or ((old book).calls.has(call) and not is_named(volunteers, call.volunteer))
     }
 
@@ -109,7 +107,7 @@ pub fn list(take book: Book, volunteers: [Volunteer], now: Moment) -> List<Line>
       book.is_on_a_call(contact) == is_taken(old book, volunteers, lines, contact)
     }
 
-    lines.push(Line { volunteer: volunteer.name, call: ask(edit book, volunteer, now) })
+    lines.push(Line { volunteer: volunteer.name, choice: ask(edit book, volunteer, now) })
   }
 
   lines
@@ -134,21 +132,21 @@ fn close_calls(edit book: Book, volunteers: [Volunteer], now: Moment) {
   }
 }
 
-fn ask(edit book: Book, volunteer: Volunteer, now: Moment) -> NextCall? {
+fn ask(edit book: Book, volunteer: Volunteer, now: Moment) -> Choice? {
   proved require book.call_of(volunteer.name) is none
   claim book.records == (old book).records
   claim book.promises == (old book).promises and identical(book.stopped, (old book).stopped)
-  claim if result is some(call) {
-    book.calls == (old book).calls + [Call { volunteer: volunteer.name, contact: call.contact }]
+  claim if result is some(choice) {
+    book.calls == (old book).calls + [Call { volunteer: volunteer.name, contact: choice.contact() }]
   } else {
     book.calls == (old book).calls
   }
 
-  claim if result is some(call) {
-    is_on_file((old book).records, call.contact)
-      and not (old book).is_stopped(call.contact)
-      and not (old book).is_on_a_call(call.contact)
-      and volunteer.languages.has(call.language)
+  claim if result is some(choice) {
+    is_on_file((old book).records, choice.contact())
+      and not (old book).is_stopped(choice.contact())
+      and not (old book).is_on_a_call(choice.contact())
+      and choice.is_spoken_by(volunteer)
   }
 
   claim every promise in (old book).promises {
@@ -156,7 +154,7 @@ fn ask(edit book: Book, volunteer: Volunteer, now: Moment) -> NextCall? {
         and volunteer.languages.has(promise.callback.language)
         and not (old book).is_stopped(promise.contact)
         and not (old book).is_on_a_call(promise.contact) {
-      result is some(call) and call.due is some(due) and due <= promise.callback.due
+      result is some(:callback(kept)) and kept.callback.due <= promise.callback.due
     }
   }
 
@@ -164,12 +162,5 @@ fn ask(edit book: Book, volunteer: Volunteer, now: Moment) -> NextCall? {
 
   // allow(slow-guard): It searches the open calls, as choosing already has.
   book.start_call(volunteer.name, choice.contact())
-  match choice {
-    :callback(Promise { contact, callback }) => NextCall {
-      contact,
-      language: callback.language,
-      due: callback.due,
-    }
-    :fresh(contact) => NextCall { contact, language: book.records[contact].language(), due: none }
-  }
+  choice
 }

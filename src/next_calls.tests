@@ -1,9 +1,11 @@
+import ./book { Promise }
+import ./campaign { Callback }
 import ./helpers {
   ann, at, ben, call_back, cruz, dao, kim, omar, ring, rosa, rosa_again, street, tom,
 }
 
 fn whom(book: Book, volunteers: [Volunteer], minutes: Int) -> List<ContactId?> {
-  list(book, volunteers, at(minutes)).map(line => line.call?.contact)
+  list(book, volunteers, at(minutes)).map(line => line.choice?.contact())
 }
 
 test "volunteers who share a language are given different households, until there are none" {
@@ -13,10 +15,11 @@ test "volunteers who share a language are given different households, until ther
 test "a due callback goes to the first who speaks its language, and to nobody else" {
   var book = Book(street())
   ring(edit book, omar, call_back(30, "Spanish"))
+  promise = Promise { contact: omar, callback: Callback { due: at(30), language: "Spanish" } }
   expect list(book, [ann, dao, cruz], at(30)) == [
-    Line { volunteer: "Ann", call: NextCall { contact: rosa, language: "English", due: none } },
-    Line { volunteer: "Dao", call: NextCall { contact: omar, language: "Spanish", due: at(30) } },
-    Line { volunteer: "Cruz", call: NextCall { contact: kim, language: "English", due: none } },
+    Line { volunteer: "Ann", choice: :fresh(rosa, "English") },
+    Line { volunteer: "Dao", choice: :callback(promise) },
+    Line { volunteer: "Cruz", choice: :fresh(kim, "English") },
   ]
 }
 
@@ -65,6 +68,5 @@ test "a fresh call is in the language that was asked for" {
   ring(edit book, rosa, call_back(0, "Spanish"))
   ring(edit book, rosa, :no_answer)
   speaker = Volunteer { name: "Sol", languages: ["Spanish"] }
-  expect list(book, [speaker], at(24 * 60))[0].call
-    == NextCall { contact: rosa, language: "Spanish", due: none }
+  expect list(book, [speaker], at(24 * 60))[0].choice == :fresh(rosa, "Spanish")
 }

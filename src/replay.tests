@@ -4,7 +4,8 @@ import ./helpers {
 }
 import ./history { Event }
 import ./model { Model }
-import ./next_calls { Line, NextCall }
+import ./next_calls { Line }
+import ./selection { Choice }
 import ./wall_clock
 
 // The street's ids, in its order.
@@ -13,7 +14,7 @@ const ids: List<Text> = ["rosa", "luis", "tom", "kim", "rosa_again", "omar"]
 fn steps_of(lines: Str) -> List<Step> { call_log.read("{call_log.header}\n{lines}", ids) }
 
 fn findings_of(lines: Str) -> Findings {
-  play(street(), steps_of(lines), turn => { expect turn.new_pick.faults == [] })
+  play(street(), steps_of(lines), turn => { expect turn.new_faults == [] })
 }
 
 fn Findings.rung(self) -> List<ContactId> { @unwanted_calls.map(call => call.contact) }
@@ -161,7 +162,7 @@ test "whatever a log says, both lists are the model's, and the referee agrees" (
 
   var judged_wrong = List<(Moment, ContactId?)>()
   findings = play(street(), steps_of(scribe.lines), turn => {
-    expect turn.new_pick.faults == []
+    expect turn.new_faults == []
     if turn.log_pick is some(pick) and pick.faults.any(fault => fault.rule is :do_not_call) {
       judged_wrong.push((turn.at, pick.contact))
     }
@@ -174,17 +175,11 @@ test "whatever a log says, both lists are the model's, and the referee agrees" (
 }
 
 // The model's answer if this volunteer asked now, after those who already have.
-fn Scribe.next_call(edit self, volunteer: Volunteer) -> NextCall? {
-  contact = try @model.next_for(volunteer, @now)
-  call = if @model.next_callback(volunteer, @now) is some((_, callback)) {
-    NextCall { contact, language: callback.language, due: callback.due }
-  } else {
-    NextCall { contact, language: @model.language_of(contact), due: none }
-  }
-
-  expect @model.broken_by(contact, volunteer, @now) == []
-  @model.hear(contact, :given_to(volunteer.name), @now)
-  call
+fn Scribe.next_choice(edit self, volunteer: Volunteer) -> Choice? {
+  choice = try @model.next_for(volunteer, @now)
+  expect @model.broken_by(choice.contact(), volunteer, @now) == []
+  @model.hear(choice.contact(), :given_to(volunteer.name), @now)
+  choice
 }
 
 // Any of the log's volunteers come back, in any order, and Ben is new.
@@ -203,7 +198,7 @@ test "whatever a log says, the next calls are the model's" (
 
   var expected = List<Line>()
   for volunteer in seated {
-    expected.push(Line { volunteer: volunteer.name, call: scribe.next_call(volunteer) })
+    expected.push(Line { volunteer: volunteer.name, choice: scribe.next_choice(volunteer) })
   }
 
   expect next_calls.list(book, seated, scribe.now) == expected

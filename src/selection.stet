@@ -1,17 +1,26 @@
 // The new selection: who a volunteer should ring next.
 import ./book { Book, Promise, Record, is_on_file }
-import ./campaign { ContactId, Volunteer }
+import ./campaign { ContactId, Language, Volunteer }
 import ./phone { Number }
 
 // Someone who has been rung this often is only rung again for a callback.
 const max_attempts = 3
 
-pub type Choice = callback(Promise) | fresh(ContactId)
+// Whom to ring, and why. A fresh call is in the language that the person last asked for, or else
+// the one on file.
+pub type Choice = callback(Promise) | fresh(ContactId, Language)
 
 pub fn Choice.contact(self) -> ContactId {
   match self {
     :callback(promise) => promise.contact
-    :fresh(contact) => contact
+    :fresh(contact, _) => contact
+  }
+}
+
+pub spec fn Choice.is_spoken_by(self, volunteer: Volunteer) -> Bool {
+  match self {
+    :callback(promise) => volunteer.languages.has(promise.callback.language)
+    :fresh(_, language) => volunteer.languages.has(language)
   }
 }
 
@@ -82,13 +91,18 @@ pub fn choose(book: Book, volunteer: Volunteer, now: Moment) -> Choice? {
   }
 
   // A fresh call follows every rule, and a volunteer is only sent away if there's nobody to ring.
-  claim if result is some(:fresh(chosen)) { can_ring_fresh(book, chosen, volunteer, now) }
+  claim if result is some(:fresh(chosen, language)) {
+    spec record = book.records[chosen]
+    can_ring_fresh(book, chosen, volunteer, now)
+      and language == (record.requested_language else record.filed_language)
+  }
+
   claim if result is none {
     every contact in 0..book.records.size { not can_ring_fresh(book, contact, volunteer, now) }
   }
 
   // Nobody who could have had the fresh call was ahead of the person who got it.
-  claim if result is some(:fresh(chosen)) {
+  claim if result is some(:fresh(chosen, _)) {
     every other in 0..book.records.size {
       if can_ring_fresh(book, other, volunteer, now) { is_no_later(book.records, chosen, other) }
     }
@@ -104,7 +118,8 @@ pub fn choose(book: Book, volunteer: Volunteer, now: Moment) -> Choice? {
   if due.min_by(promise => promise.callback.due) is some(promise) { return :callback(promise) }
 
   blocked.add_all(waiting_households(book, now))
-  :fresh(try least_tried(book.records, volunteer, blocked))
+  contact = try least_tried(book.records, volunteer, blocked)
+  :fresh(contact, book.records[contact].language())
 }
 
 // Returns the households that can't be rung even for a callback.

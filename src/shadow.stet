@@ -1,12 +1,12 @@
 // Runs the two versions side by side. Both choose on every request, one of them leads and has its
 // choice rung, and both hear what happened. So they always choose from the same past. In a replay
 // neither leads, and the call that's rung is the log's.
-import ./book { Book, Call, Promise, is_on_file }
-import ./campaign { Callback, Contact, ContactId, Outcome, Volunteer }
+import ./book { Book, Call, is_on_file }
+import ./campaign { Contact, ContactId, Outcome, Volunteer }
 import ./history { Entry, History, Household }
 import ./old_queue { OldQueue }
 import ./referee { Fault, Referee }
-import ./selection { can_ring_fresh }
+import ./selection { Choice, can_ring_fresh }
 
 // Whoever has a pick for a request. The log only has one in a replay.
 pub type Chooser = log | old | new
@@ -29,17 +29,21 @@ pub data Turn {
   at: Moment,
   volunteer: Volunteer,
   old_pick: Pick,
-  new_pick: Pick,
+  new_choice: Choice?,
+  new_faults: List<Fault>,
   log_pick: Pick? = none,       // What really happened, in a replay.
-  callback: Callback?,          // The one that the new pick would keep.
   households: List<Household>,  // Each one that a pick or a fault names, before this call began.
   rung: ContactId?,
 }
 
-pub fn Turn.differs(self) -> Bool { @old_pick.contact != @new_pick.contact }
+pub fn Turn.new_pick(self) -> Pick {
+  Pick { contact: @new_choice?.contact(), faults: @new_faults }
+}
+
+pub fn Turn.differs(self) -> Bool { @old_pick.contact != @new_choice?.contact() }
 
 pub fn Turn.has_fault(self) -> Bool {
-  @old_pick.faults.size + @new_pick.faults.size > 0
+  @old_pick.faults.size + @new_faults.size > 0
     or (@log_pick is some(pick) and not pick.faults.is_empty())
 }
 
@@ -106,7 +110,7 @@ pub fn Shadow.ask(
 
   // Whichever version leads, the new one's pick is never covered by a request, or with another
   // volunteer.
-  claim if succeeds and result.new_pick.contact is some(contact) {
+  claim if succeeds and result.new_choice?.contact() is some(contact) {
     is_on_file((old @book).records, contact)
       and not (old @book).is_stopped(contact)
       and not (old @book).is_with_another(contact, volunteer.name)
@@ -119,20 +123,19 @@ pub fn Shadow.ask(
           and volunteer.languages.has(promise.callback.language)
           and not (old @book).is_stopped(promise.contact)
           and not (old @book).is_with_another(promise.contact, volunteer.name) {
-        result.callback is some(kept) and kept.due <= promise.callback.due
+        result.new_choice is some(:callback(kept)) and kept.callback.due <= promise.callback.due
       }
     }
   }
 
-  claim if succeeds and result.callback is some(callback) {
-    result.new_pick.contact is some(contact)
-      and (old @book).promises.has(Promise { contact, callback })
-      and callback.due <= now
-      and volunteer.languages.has(callback.language)
+  claim if succeeds and result.new_choice is some(:callback(kept)) {
+    (old @book).promises.has(kept)
+      and kept.callback.due <= now
+      and volunteer.languages.has(kept.callback.language)
   }
 
   // The volunteer is only sent away if there's nobody to ring.
-  claim if succeeds and result.new_pick.contact is none {
+  claim if succeeds and result.new_choice is none {
     every contact in 0..@book.records.size {
       not can_ring_fresh(old @book, contact, volunteer, now)
     }
@@ -142,15 +145,9 @@ pub fn Shadow.ask(
   // call is closed, and after that the book only gains the call that's rung.
   claim if succeeds {
     any selection.choose(seen, asker, time) returned choice {
-      asker == volunteer
+      choice == result.new_choice
+        and asker == volunteer
         and time == now
-        and (match choice {
-          none => result.new_pick.contact is none and result.callback is none
-          some(:fresh(contact)) => result.new_pick.contact == contact and result.callback is none
-          some(:callback(promise)) => {
-            result.new_pick.contact == promise.contact and result.callback == promise.callback
-          }
-        })
         and (if (old @book).call_of(volunteer.name) is none {
           identical(seen, old @book)
         } else {
@@ -169,7 +166,7 @@ pub fn Shadow.ask(
 
   claim if succeeds {
     match @lead {
-      :new => result.rung == result.new_pick.contact and result.log_pick is none
+      :new => result.rung == result.new_choice?.contact() and result.log_pick is none
       :old => result.rung == result.old_pick.contact and result.log_pick is none
       :log => {
         origin == :logged(result.rung)
@@ -183,10 +180,10 @@ pub fn Shadow.ask(
   // fault.
   claim if succeeds {
     any Referee.judge(_, choice, asker, time) returned faults {
-      choice == result.new_pick.contact
+      choice == result.new_choice?.contact()
         and asker == volunteer
         and time == now
-        and faults == result.new_pick.faults
+        and faults == result.new_faults
     }
   }
 
@@ -215,9 +212,9 @@ pub fn Shadow.ask(
     at: now,
     volunteer,
     old_pick,
-    new_pick,
+    new_choice,
+    new_faults: new_pick.faults,
     log_pick,
-    callback: if new_choice is some(:callback(promise)) { promise.callback } else { none },
     households: households_named(@referee.history, picks),
     rung: match @lead {
       :log => log_pick?.contact

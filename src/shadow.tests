@@ -1,3 +1,5 @@
+import ./book { Promise }
+import ./campaign { Callback }
 import ./helpers {
   Person, Result, Spoken, Who, ann, at, ben, call_back, cruz, dao, kim, luis, omar, rosa,
   rosa_again, street, tom,
@@ -18,7 +20,7 @@ test "the old queue would ring a lodger during another call, and the leader's ch
 
   turn = shadow.ask(ben, at(1))
   expect turn.old_pick.contact == tom and turn.old_pick.broken() == [:one_volunteer]
-  expect turn.new_pick == Pick { contact: kim, faults: [] }
+  expect turn.new_pick() == Pick { contact: kim, faults: [] }
   expect turn.rung == rung
   expect turn.households == [
     Household {
@@ -35,7 +37,7 @@ test "the old queue would ring a number whose request was lost in a merge" {
   shadow.merge(rosa_again, rosa, at(1))
   turn = shadow.ask(ann, at(2))
   expect turn.old_pick.contact == luis and turn.old_pick.broken() == [:do_not_call]
-  expect turn.new_pick == Pick { contact: omar, faults: [] }
+  expect turn.new_pick() == Pick { contact: omar, faults: [] }
   shadow.close_evening(at(3))
 }
 
@@ -45,15 +47,16 @@ test "the old queue would pass over a callback in another language" {
   shadow.report("Ann", call_back(10, "Spanish"), at(1))
   turn = shadow.ask(cruz, at(10))
   expect turn.old_pick.broken().has(:callbacks_first)
-  expect turn.new_pick == Pick { contact: rosa, faults: [] }
-  expect turn.callback == Callback { due: at(10), language: "Spanish" }
+  expect turn.new_pick() == Pick { contact: rosa, faults: [] }
+  expect turn.new_choice
+    == :callback(Promise { contact: rosa, callback: Callback { due: at(10), language: "Spanish" } })
 }
 
 test "a language is any name, and both versions match it exactly" {
   (spoken, rung) = each(("Somali", some(rosa)), ("somali", none), ("Somali ", none))
   var shadow = Shadow(OldQueue.open([Contact { ..street()[0], language: "Somali" }]), :old)
   turn = shadow.ask(Volunteer { name: "Faduma", languages: [spoken] }, at(0))
-  expect turn.old_pick == Pick { contact: rung, faults: [] } and turn.new_pick == turn.old_pick
+  expect turn.old_pick == Pick { contact: rung, faults: [] } and turn.new_pick() == turn.old_pick
 }
 
 test "an unreported call ends when its volunteer asks again, or when the evening closes" {
@@ -108,7 +111,7 @@ test "a logged merge is made while both households are on a call, and both calls
   expect shadow.judged(kim, cruz, at(2)).broken().has(:one_volunteer)
   shadow.report(second, call_back(30), at(3))
   expect shadow.book.records[rosa].attempts == 2
-  expect shadow.ask(cruz, at(30), :logged(none)).new_pick.contact == rosa
+  expect shadow.ask(cruz, at(30), :logged(none)).new_pick().contact == rosa
 }
 
 test "a choice that isn't on file is refused" {
@@ -169,11 +172,10 @@ fn Comparison.ask(edit self, volunteer: Volunteer, now: Moment, origin: Origin) 
   @expect_report(volunteer.name, :unfinished, now)
   turn = @shadow.ask(volunteer, now, origin)
   expect turn.at == now and turn.volunteer == volunteer
-  expect turn.new_pick == Pick { contact: @model.next_for(volunteer, now), faults: [] }
-  expect turn.callback == @model.next_callback(volunteer, now).map(owed => owed.1)
+  expect turn.new_choice == @model.next_for(volunteer, now) and turn.new_faults == []
   expect turn.old_pick.broken() == @model.broken_by(turn.old_pick.contact, volunteer, now)
 
-  var picks: List<Pick> = [turn.old_pick, turn.new_pick]
+  var picks: List<Pick> = [turn.old_pick, turn.new_pick()]
   if origin is :logged(logged) {
     pick = turn.log_pick else panic("a replay judges the logged call")
     expect pick.contact == logged and turn.rung == logged

@@ -16,7 +16,7 @@ pub fn Tally.for_evenings() -> Tally { Tally { columns: [:old, :new] } }
 pub fn Tally.for_replay() -> Tally { Tally { columns: [:log, :old, :new] } }
 
 pub fn Tally.add(edit self, turn: Turn) {
-  claim @is_new_faultless() == ((old self).is_new_faultless() and turn.new_pick.faults.is_empty())
+  claim @is_new_faultless() == ((old self).is_new_faultless() and turn.new_faults.is_empty())
 
   @requests += 1
   if turn.differs() { @differences += 1 }
@@ -25,7 +25,7 @@ pub fn Tally.add(edit self, turn: Turn) {
   }
 
   for fault in turn.old_pick.faults { @old_faults.increment(fault.rule) }
-  for fault in turn.new_pick.faults { @new_faults.increment(fault.rule) }
+  for fault in turn.new_faults { @new_faults.increment(fault.rule) }
 }
 
 pub fn Tally.is_new_faultless(self) -> Bool { @new_faults.is_empty() }

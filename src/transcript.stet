@@ -2,9 +2,10 @@
 // It also words the lists that end a replay.
 import ./campaign { Callback, Contact, ContactId, Outcome }
 import ./history { Entry, Household }
-import ./next_calls { Line, NextCall }
+import ./next_calls { Line }
 import ./referee { Fault }
 import ./replay { Findings }
+import ./selection { Choice }
 import ./shadow { Pick, Turn }
 import ./wall_clock
 
@@ -27,24 +28,30 @@ pub fn Legend.for_replay(contacts: [Contact], ids: [Text]) -> Legend {
 // Returns nothing if the two versions agree and the referee has no complaint.
 pub fn describe(legend: Legend, turn: Turn) -> Text {
   claim result.is_empty()
-    == (turn.old_pick.contact == turn.new_pick.contact
-      and turn.old_pick.faults.size + turn.new_pick.faults.size == 0
+    == (turn.old_pick.contact == turn.new_choice?.contact()
+      and turn.old_pick.faults.size + turn.new_faults.size == 0
       and (turn.log_pick is not some(logged) or logged.faults.is_empty()))
 
   if not turn.differs() and not turn.has_fault() { return "" }
 
   languages = turn.volunteer.languages.join(", ")
   var text = "{legend.clock(turn.at)}  {turn.volunteer.name} ({languages}) asks for a number\n"
-  if turn.log_pick is some(pick) { text += describe_pick(legend, "log", pick, none) }
-  text += describe_pick(legend, "old", turn.old_pick, none)
-  text += describe_pick(legend, "new", turn.new_pick, turn.callback)
+  if turn.log_pick is some(pick) { text += describe_pick(legend, "log", pick) }
+  text += describe_pick(legend, "old", turn.old_pick)
+  text += describe_pick(legend, "new", turn.new_pick(), turn.new_choice)
   for household in turn.households { text += describe_household(legend, household) }
   text + "\n"
 }
 
-fn describe_pick(legend: Legend, version: Str, pick: Pick, callback: Callback?) -> Text {
+// Only the new selection has a `choice`, which says whether the call is a callback.
+fn describe_pick(legend: Legend, version: Str, pick: Pick, choice: Choice? = none) -> Text {
   who = if pick.contact is some(contact) { legend.name(contact) } else { "nobody" }
-  why = if callback is some(kept) { ", for a callback {legend.terms(kept)}" } else { "" }
+  why = if choice is some(:callback(promise)) {
+    ", for a callback {legend.terms(promise.callback)}"
+  } else {
+    ""
+  }
+
   var text = "  {version}: {who}{why}\n"
   for fault in pick.faults { text += "       WRONG: {describe_fault(legend, fault)}\n" }
   text
@@ -105,17 +112,19 @@ pub fn describe_findings(legend: Legend, findings: Findings) -> Text {
 
 pub fn describe_next_calls(legend: Legend, lines: [Line], now: Moment) -> Text {
   items = lines.map(line => {
-    whom = if line.call is some(call) { describe_next_call(legend, call) } else { "nobody" }
+    whom = if line.choice is some(choice) { describe_choice(legend, choice) } else { "nobody" }
     "{line.volunteer}: {whom}"
   })
 
   describe_list("Who gets called next, at {legend.clock(now)}", items)
 }
 
-fn describe_next_call(legend: Legend, call: NextCall) -> Text {
-  who = "{legend.name(call.contact)}, {legend.contacts[call.contact].phone}"
-  due = call.due else return "{who}, in {call.language}"
-  "{who}, for a callback {legend.terms(Callback { due, language: call.language })}"
+fn describe_choice(legend: Legend, choice: Choice) -> Text {
+  who = "{legend.name(choice.contact())}, {legend.contacts[choice.contact()].phone}"
+  match choice {
+    :callback(promise) => "{who}, for a callback {legend.terms(promise.callback)}"
+    :fresh(_, language) => "{who}, in {language}"
+  }
 }
 
 fn describe_list(heading: Str, items: [Text]) -> Text {

@@ -100,8 +100,8 @@ test "on whole evenings, every fault is printed, with each member and entry of i
   evenings.play(plan, (contacts, turn) => {
     legend = Legend.for_evenings(contacts)
     text = describe(legend, turn)
-    faults = turn.old_pick.faults + turn.new_pick.faults
-    if faults.is_empty() and turn.old_pick.contact == turn.new_pick.contact { return }
+    faults = turn.old_pick.faults + turn.new_faults
+    if faults.is_empty() and turn.old_pick.contact == turn.new_choice?.contact() { return }
     expect text.count("WRONG: ") == faults.size
     for fault in faults { expect text.contains("WRONG: {fault.rule.breach}") }
 

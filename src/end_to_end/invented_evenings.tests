@@ -11,7 +11,7 @@ test "every differing choice is printed, and then the summary" {
   var differences = 0, requests = 0
   evenings.play(Plan { seed: 7, evenings: 2, households: 40, volunteers: 3, lead }, (_, turn) => {
     requests += 1
-    if turn.old_pick.contact != turn.new_pick.contact { differences += 1 }
+    if turn.old_pick.contact != turn.new_choice?.contact() { differences += 1 }
   })
 
   options = words_of("--seed 7 --evenings 2 --households 40 --volunteers 3 --lead {lead.name}")
