@@ -259,7 +259,8 @@ pub spec fn is_reported(
 
 pub data NotOnACall {}
 
-pub fn Book.report(edit self, volunteer: Str, outcome: Outcome, now: Moment) {
+// Ends the volunteer's call, and returns whom it was to.
+pub fn Book.report(edit self, volunteer: Str, outcome: Outcome, now: Moment) -> ContactId {
   claim fails == ((old self).call_of(volunteer) is none)
   claim if fails { identical(self, old self) }
   claim if (old self).has_one_volunteer_per_household() { @has_one_volunteer_per_household() }
@@ -303,6 +304,24 @@ pub fn Book.report(edit self, volunteer: Str, outcome: Outcome, now: Moment) {
     :do_not_call => { @stopped.add(record.number) }
     :no_answer | :unfinished => {}
   }
+
+  contact
+}
+
+// Says what it does to the book when a volunteer gives up on any call that they haven't reported.
+pub spec fn is_given_up(before: Book, after: Book, volunteer: Str, now: Moment) -> Bool {
+  if before.call_of(volunteer) is none {
+    identical(after, before)
+  } else {
+    is_reported(before, after, volunteer, :unfinished, now)
+  }
+}
+
+// Closes the call that the volunteer hasn't reported, if they have one, and returns whom it was to.
+pub fn Book.give_up_call(edit self, volunteer: Str, now: Moment) -> ContactId? {
+  claim is_given_up(old self, self, volunteer, now)
+
+  @report(volunteer, :unfinished, now) catch NotOnACall(_) { none }
 }
 
 pub type MergeRefusal = not_two_records | both_on_a_call

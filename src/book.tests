@@ -99,7 +99,7 @@ test "a merge waits only while both households are on a call" {
   expect book.merge(rosa, rosa_again) fails :both_on_a_call
 
   freed = each("Ann", "Ben")
-  book.report(freed, :no_answer, at(1))
+  _ = book.report(freed, :no_answer, at(1))
   book.start_call(freed, omar)
   book.merge(rosa, rosa_again)
 }
@@ -127,7 +127,7 @@ test "a report counts as much if its record was merged away during the call" {
   var before = copy during
   during.start_call("Ann", rosa_again)
   during.merge(rosa, rosa_again)
-  during.report("Ann", outcome, at(40))
+  _ = during.report("Ann", outcome, at(40))
   before.merge(rosa, rosa_again)
   ring(edit before, rosa, outcome, 40)
   expect during == before and during.records[rosa].attempts == 2

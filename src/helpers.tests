@@ -61,7 +61,7 @@ pub fn call_back(minutes: Int, language: Language = "English") -> Outcome {
 // Ann is given the contact, and reports at once.
 pub fn ring(edit book: Book, contact: ContactId, outcome: Outcome, minutes: Int = 0) {
   book.start_call("Ann", contact)
-  book.report("Ann", outcome, at(minutes))
+  _ = book.report("Ann", outcome, at(minutes))
 }
 
 // A request of Ann's that has just these two picks.

@@ -125,11 +125,7 @@ fn close_calls(edit book: Book, volunteers: [Volunteer], now: Moment) {
     (old book).calls.has(call) and not is_named(volunteers, call.volunteer)
   }
 
-  for volunteer in volunteers {
-    if book.call_of(volunteer.name) is not none {
-      book.report(volunteer.name, :unfinished, now) catch _ { panic("the volunteer has a call") }
-    }
-  }
+  for volunteer in volunteers { _ = book.give_up_call(volunteer.name, now) }
 }
 
 fn ask(edit book: Book, volunteer: Volunteer, now: Moment) -> Choice? {

@@ -148,11 +148,7 @@ pub fn Shadow.ask(
       choice == result.new_choice
         and asker == volunteer
         and time == now
-        and (if (old @book).call_of(volunteer.name) is none {
-          identical(seen, old @book)
-        } else {
-          book.is_reported(old @book, seen, volunteer.name, :unfinished, now)
-        })
+        and book.is_given_up(old @book, seen, volunteer.name, now)
         and @book.records == seen.records
         and @book.promises == seen.promises
         and identical(@book.stopped, seen.stopped)
@@ -258,24 +254,31 @@ pub fn Shadow.report(edit self, volunteer: Str, outcome: Outcome, now: Moment) {
   // It's only refused if the volunteer has no call.
   claim (fails book.NotOnACall(_)) == ((old @book).call_of(volunteer) is none)
 
-  contact = @book.calls[@book.call_of(volunteer) else fail book.NotOnACall {}].contact
-  @book.report(volunteer, outcome, now)
-  @queue.report(volunteer, outcome, now)
-  @referee.witness(Entry { at: now, contact, event: :reported(volunteer, outcome) })
+  contact = @book.report(volunteer, outcome, now)
+  @pass_on_report(contact, volunteer, outcome, now)
 }
 
 // Closes the call that the volunteer hasn't reported, if they have one.
 pub fn Shadow.give_up_call(edit self, volunteer: Str, now: Moment) {
   claim if succeeds {
-    @book.call_of(volunteer) is none
-      and if (old @book).call_of(volunteer) is none {
-        identical(@book, old @book)
-      } else {
-        book.is_reported(old @book, @book, volunteer, :unfinished, now)
-      }
+    @book.call_of(volunteer) is none and book.is_given_up(old @book, @book, volunteer, now)
   }
 
-  if @book.call_of(volunteer) is not none { @report(volunteer, :unfinished, now) }
+  if @book.give_up_call(volunteer, now) is some(contact) {
+    @pass_on_report(contact, volunteer, :unfinished, now)
+  }
+}
+
+// Tells the old queue and the referee of a report that the book has recorded.
+fn Shadow.pass_on_report(
+  edit self,
+  contact: ContactId,
+  volunteer: Str,
+  outcome: Outcome,
+  now: Moment,
+) {
+  @queue.report(volunteer, outcome, now)
+  @referee.witness(Entry { at: now, contact, event: :reported(volunteer, outcome) })
 }
 
 // Records a request not to be called that came to the office.
