@@ -188,7 +188,6 @@ pub fn Book.start_call(edit self, volunteer: Str, contact: ContactId) {
 
 pub fn Book.stop_calling(edit self, contact: ContactId) {
   require contact < @records.size
-  claim @stopped.has(@records[contact].number)
   claim stops_only(old @stopped, @stopped, @records[contact].number)
   claim @calls == old @calls and @promises == old @promises and @records == old @records
 
@@ -210,8 +209,8 @@ fn settles(outcome: Outcome, callback: Callback, now: Moment) -> Bool {
   }
 }
 
-// Says what a report does to the book. It takes its periods and cases from NOTES.md and README.md,
-// and not from the two functions above, so that it can catch a slip in them.
+// Says all that a report does to the book. It takes its periods and cases from NOTES.md and
+// README.md, and not from the two functions above, so that it can catch a slip in them.
 pub spec fn is_reported(
   before: Book,
   after: Book,
@@ -263,28 +262,19 @@ pub data NotOnACall {}
 pub fn Book.report(edit self, volunteer: Str, outcome: Outcome, now: Moment) -> ContactId {
   claim fails == ((old self).call_of(volunteer) is none)
   claim if fails { identical(self, old self) }
-  claim if (old self).has_one_volunteer_per_household() { @has_one_volunteer_per_household() }
-  claim every call in old @calls { call.volunteer == volunteer or @calls.has(call) }
-  claim if (old self).call_of(volunteer) is some(position) {
-    spec rung = (old @calls)[position].contact
-    (if outcome is :do_not_call { @stopped.has(@records[rung].number) })
-      and (if outcome is :call_back(callback) {
-        @promises.has(Promise { contact: rung, callback })
-      })
-      and every promise in old @promises { promise.contact == rung or @promises.has(promise) }
-  }
-
   claim if succeeds { is_reported(old self, self, volunteer, outcome, now) }
 
-  // It frees the volunteer, and shuts out nobody but the household that asked.
-  claim @call_of(volunteer) is none
+  // These two follow from `is_reported`. They stay because they state rules 1 and 2 of NOTES.md in
+  // terms of households, so they would catch a mistake that it shared with the code.
   claim every id in 0..@records.size {
-    if @is_stopped(id) and not (old self).is_stopped(id) {
-      outcome is :do_not_call and any call in old @calls {
-        call.volunteer == volunteer and @are_housemates(id, call.contact)
-      }
-    }
+    @is_stopped(id)
+      == ((old self).is_stopped(id)
+        or (outcome is :do_not_call and any call in old @calls {
+          call.volunteer == volunteer and @are_housemates(id, call.contact)
+        }))
   }
+
+  claim if (old self).has_one_volunteer_per_household() { @has_one_volunteer_per_household() }
 
   contact = @calls.remove(@call_of(volunteer) else fail NotOnACall {}).contact
   @promises.retain(promise => {
@@ -340,7 +330,7 @@ fn Book.merge_refusal(self, kept: ContactId, dropped: ContactId, can_wait: Bool)
   if own != other and @has_call_to(own) and @has_call_to(other) { :both_on_a_call } else { none }
 }
 
-// Says what a merge does to the book.
+// Says all that a merge does to the book.
 pub spec fn is_merged(before: Book, after: Book, kept: ContactId, dropped: ContactId) -> Bool {
   (own, other) = (before.records[kept], before.records[dropped])
   person = after.records[kept]
@@ -394,31 +384,20 @@ pub fn Book.merge(edit self, kept: ContactId, dropped: ContactId, can_wait: Bool
       or (old @records)[dropped].is_merged_away
       or (can_wait and (old self).are_on_separate_calls(kept, dropped)))
   claim if fails { identical(self, old self) }
-  claim if succeeds {
-    @are_housemates(kept, dropped) and @records[dropped].is_merged_away
-  }
+  claim if succeeds { is_merged(old self, self, kept, dropped) }
 
-  // No call is ended, or passed to another volunteer or household.
-  claim has_the_same_calls(old self, self)
-  claim if can_wait and (old self).has_one_volunteer_per_household() {
-    @has_one_volunteer_per_household()
-  }
-
-  // No other household is drawn in.
-  claim every id in 0..@records.size {
-    (old self).are_housemates(id, dropped) or @records[id].household == (old @records)[id].household
-  }
-
-  // No callback is lost.
-  claim if succeeds {
-    every promise in old @promises {
-      @promises.has(
-        if promise.contact == dropped { Promise { ..promise, contact: kept } } else { promise }
-      )
+  // These two follow from `is_merged`, and stay for the same reason as those in `report`.
+  claim if succeeds and ((old self).is_stopped(kept) or (old self).is_stopped(dropped)) {
+    every id in 0..@records.size {
+      if (old self).are_housemates(id, kept) or (old self).are_housemates(id, dropped) {
+        @is_stopped(id)
+      }
     }
   }
 
-  claim if succeeds { is_merged(old self, self, kept, dropped) }
+  claim if can_wait and (old self).has_one_volunteer_per_household() {
+    @has_one_volunteer_per_household()
+  }
 
   if @merge_refusal(kept, dropped, can_wait) is some(refusal) { fail refusal }
 

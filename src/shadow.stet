@@ -245,11 +245,6 @@ fn households_named(history: History, picks: [Pick]) -> List<Household> {
 
 pub fn Shadow.report(edit self, volunteer: Str, outcome: Outcome, now: Moment) {
   claim if succeeds { book.is_reported(old @book, @book, volunteer, outcome, now) }
-  claim if succeeds and outcome is :do_not_call {
-    every call in (old @book).calls {
-      if call.volunteer == volunteer { @book.is_stopped(call.contact) }
-    }
-  }
 
   // It's only refused if the volunteer has no call.
   claim (fails book.NotOnACall(_)) == ((old @book).call_of(volunteer) is none)
@@ -260,9 +255,7 @@ pub fn Shadow.report(edit self, volunteer: Str, outcome: Outcome, now: Moment) {
 
 // Closes the call that the volunteer hasn't reported, if they have one.
 pub fn Shadow.give_up_call(edit self, volunteer: Str, now: Moment) {
-  claim if succeeds {
-    @book.call_of(volunteer) is none and book.is_given_up(old @book, @book, volunteer, now)
-  }
+  claim if succeeds { book.is_given_up(old @book, @book, volunteer, now) }
 
   if @book.give_up_call(volunteer, now) is some(contact) {
     @pass_on_report(contact, volunteer, :unfinished, now)
@@ -283,7 +276,6 @@ fn Shadow.pass_on_report(
 
 // Records a request not to be called that came to the office.
 pub fn Shadow.write_in(edit self, contact: ContactId, now: Moment) {
-  claim @book.is_stopped(contact)
   claim book.stops_only((old @book).stopped, @book.stopped, @book.records[contact].number)
   claim @book.records == (old @book).records
     and @book.calls == (old @book).calls
@@ -304,20 +296,12 @@ pub fn Shadow.merge(edit self, kept: ContactId, dropped: ContactId, now: Moment)
       or (old @book).records[dropped].is_merged_away
       or (@lead is not :log and (old @book).are_on_separate_calls(kept, dropped)))
 
-  // Any other merge that has to wait for two calls still has to.
+  // Any other merge that has to wait for two calls still has to. This follows from the claims
+  // above, and is a step in the proof of `Player.run_errands`.
   claim if @lead is not :log {
     every a in 0..@book.records.size {
       every b in 0..@book.records.size {
         if (old @book).are_on_separate_calls(a, b) { @book.are_on_separate_calls(a, b) }
-      }
-    }
-  }
-
-  // A request from either household now covers both.
-  claim if succeeds and ((old @book).is_stopped(kept) or (old @book).is_stopped(dropped)) {
-    every id in 0..@book.records.size {
-      if (old @book).are_housemates(id, kept) or (old @book).are_housemates(id, dropped) {
-        @book.is_stopped(id)
       }
     }
   }
