@@ -92,10 +92,15 @@ pub spec fn Book.is_on_a_call(self, contact: Int) -> Bool {
   any call in @calls { @are_housemates(contact, call.contact) }
 }
 
-pub spec fn Book.is_with_another(self, contact: Int, volunteer: Str) -> Bool {
+spec fn Book.is_with_another(self, contact: Int, volunteer: Str) -> Bool {
   any call in @calls {
     call.volunteer != volunteer and @are_housemates(contact, call.contact)
   }
+}
+
+// The new selection never gives a volunteer a number that's closed to them (see `Shadow.ask`).
+pub spec fn Book.is_closed_to(self, contact: ContactId, volunteer: Str) -> Bool {
+  contact < @records.size and (@is_stopped(contact) or @is_with_another(contact, volunteer))
 }
 
 // Joining two such households would put one with two volunteers.

@@ -63,12 +63,6 @@ spec fn must_wait(book: Book, task: Task) -> Bool {
     and book.are_on_separate_calls(duplicate.kept, duplicate.dropped)
 }
 
-// The new selection never gives a volunteer a number that's closed to them (see `Shadow.ask`).
-spec fn is_closed_to(book: Book, contact: ContactId, volunteer: Str) -> Bool {
-  contact < book.records.size
-    and (book.is_stopped(contact) or book.is_with_another(contact, volunteer))
-}
-
 // The errands are those still to do.
 type Player { rng: Rng, town: Town, shadow: Shadow, errands: List<Errand> }
   claim is_latest_first(@errands)
@@ -113,8 +107,8 @@ pub fn play<E>(plan: Plan, on_turn: fn([Contact], Turn) fails E) {
     any invent_errands returned all_errands {
       every errand in all_errands {
         if errand.at <= now and errand.task is :merge(duplicate) {
-          is_closed_to(seen.book, duplicate.kept, asker.name)
-            == is_closed_to(seen.book, duplicate.dropped, asker.name)
+          seen.book.is_closed_to(duplicate.kept, asker.name)
+            == seen.book.is_closed_to(duplicate.dropped, asker.name)
         }
       }
     }

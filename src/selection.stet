@@ -39,7 +39,7 @@ spec fn is_cooling_off(book: Book, contact: Int, now: Moment) -> Bool {
   }
 }
 
-pub spec fn can_ring_fresh(book: Book, contact: Int, volunteer: Volunteer, now: Moment) -> Bool {
+spec fn can_ring_fresh(book: Book, contact: Int, volunteer: Volunteer, now: Moment) -> Bool {
   record = book.records[contact]
   not (record.is_merged_away or record.has_talked or record.attempts >= 3)
     and volunteer.languages.has(record.requested_language else record.filed_language)

@@ -6,7 +6,7 @@ import ./campaign { Contact, ContactId, Outcome, Volunteer }
 import ./history { Entry, History, Household }
 import ./old_queue { OldQueue }
 import ./referee { Fault, Referee }
-import ./selection { Choice, can_ring_fresh }
+import ./selection { Choice }
 
 // Whoever has a pick for a request. The log only has one in a replay.
 pub type Chooser = log | old | new
@@ -103,82 +103,29 @@ pub fn Shadow.ask(
   require (origin is :logged(_)) == (@lead is :log)
   require origin is not :logged(some(contact)) or is_on_file(@book.records, contact)
 
-  // While the new selection leads, nobody is rung who's covered by a request not to be called.
-  claim if succeeds and @lead is :new and result.rung is some(contact) {
-    contact < @book.records.size and not @book.is_stopped(contact)
-  }
-
-  // Whichever version leads, the new one's pick is never covered by a request, or with another
-  // volunteer.
-  claim if succeeds and result.new_choice?.contact() is some(contact) {
-    is_on_file((old @book).records, contact)
-      and not (old @book).is_stopped(contact)
-      and not (old @book).is_with_another(contact, volunteer.name)
-  }
-
-  // A due callback comes first, even if it's the call that this volunteer has just given up on.
-  claim if succeeds {
-    every promise in (old @book).promises {
-      if promise.callback.due <= now
-          and volunteer.languages.has(promise.callback.language)
-          and not (old @book).is_stopped(promise.contact)
-          and not (old @book).is_with_another(promise.contact, volunteer.name) {
-        result.new_choice is some(:callback(kept)) and kept.callback.due <= promise.callback.due
-      }
-    }
-  }
-
-  claim if succeeds and result.new_choice is some(:callback(kept)) {
-    (old @book).promises.has(kept)
-      and kept.callback.due <= now
-      and volunteer.languages.has(kept.callback.language)
-  }
-
-  // The volunteer is only sent away if there's nobody to ring.
-  claim if succeeds and result.new_choice is none {
-    every contact in 0..@book.records.size {
-      not can_ring_fresh(old @book, contact, volunteer, now)
-    }
-  }
-
-  // All else that's claimed of `choose` holds here too. It sees the book once the volunteer's last
-  // call is closed, and after that the book only gains the call that's rung.
+  // Whoever leads, the new choice is made by `choose`, so all that's claimed there holds here. It
+  // sees the book once the volunteer's last call is closed.
   claim if succeeds {
     any selection.choose(seen, asker, time) returned choice {
-      choice == result.new_choice
-        and asker == volunteer
-        and time == now
+      (choice, asker, time) == (result.new_choice, volunteer, now)
         and book.is_given_up(old @book, seen, volunteer.name, now)
-        and @book.records == seen.records
-        and @book.promises == seen.promises
-        and identical(@book.stopped, seen.stopped)
-        and if result.rung is some(contact) {
-          @book.calls == seen.calls + [Call { volunteer: volunteer.name, contact }]
-        } else {
-          @book.calls == seen.calls
-        }
+        and gains_only_the_call(seen, @book, volunteer.name, result.rung)
     }
   }
 
+  // This follows from the claim above. It stays because it states the rules by the book as the
+  // volunteer found it, so it would catch a mistake in how their last call is closed.
   claim if succeeds {
-    match @lead {
-      :new => result.rung == result.new_choice?.contact() and result.log_pick is none
-      :old => result.rung == result.old_pick.contact and result.log_pick is none
-      :log => {
-        origin == :logged(result.rung)
-          and result.log_pick is some(pick)
-          and pick.contact == result.rung
-      }
-    }
+    keeps_rules_1_to_3(old @book, result.new_choice, volunteer, now)
   }
+
+  claim if succeeds { rings_the_leaders_pick(result, @lead, origin) }
 
   // The referee's verdict on the new pick is passed on. No test can show that, since it's never a
   // fault.
   claim if succeeds {
-    any Referee.judge(_, choice, asker, time) returned faults {
-      choice == result.new_choice?.contact()
-        and asker == volunteer
-        and time == now
+    any Referee.judge(_, contact, asker, time) returned faults {
+      (contact, asker, time) == (result.new_choice?.contact(), volunteer, now)
         and faults == result.new_faults
     }
   }
@@ -228,6 +175,41 @@ pub fn Shadow.ask(
   }
 
   turn
+}
+
+spec fn gains_only_the_call(before: Book, after: Book, volunteer: Str, rung: ContactId?) -> Bool {
+  after.records == before.records
+    and after.promises == before.promises
+    and identical(after.stopped, before.stopped)
+    and if rung is some(contact) {
+      after.calls == before.calls + [Call { volunteer, contact }]
+    } else {
+      after.calls == before.calls
+    }
+}
+
+// The choice is never covered by a request, or with another volunteer. Subject to that, a due
+// callback comes first, even if it's the call that this volunteer is giving up on.
+spec fn keeps_rules_1_to_3(book: Book, choice: Choice?, volunteer: Volunteer, now: Moment) -> Bool {
+  (choice is not some(chosen)
+      or (is_on_file(book.records, chosen.contact())
+        and not book.is_closed_to(chosen.contact(), volunteer.name)))
+    and every promise in book.promises {
+      if promise.callback.due <= now
+          and volunteer.languages.has(promise.callback.language)
+          and not book.is_closed_to(promise.contact, volunteer.name) {
+        choice is some(:callback(kept)) and kept.callback.due <= promise.callback.due
+      }
+    }
+}
+
+spec fn rings_the_leaders_pick(turn: Turn, lead: Chooser, origin: Origin) -> Bool {
+  match lead {
+    :log =>
+      origin == :logged(turn.rung) and turn.log_pick is some(pick) and pick.contact == turn.rung
+    :old => turn.rung == turn.old_pick.contact and turn.log_pick is none
+    :new => turn.rung == turn.new_choice?.contact() and turn.log_pick is none
+  }
 }
 
 fn Shadow.judged(self, contact: ContactId?, volunteer: Volunteer, now: Moment) -> Pick {
