@@ -48,9 +48,8 @@ pub type Book {
 
   // Nothing takes back a request not to be called, changes a number or splits a household.
   claim every method {
-    @records.size == (old @records).size
+    has_the_same_numbers(old self, self)
       and (every number in old @stopped { @stopped.has(number) })
-      and (every id in 0..@records.size { @records[id].number == (old @records)[id].number })
       and every a in 0..@records.size {
         every b in 0..@records.size {
           if (old self).are_housemates(a, b) { @are_housemates(a, b) }
@@ -58,7 +57,8 @@ pub type Book {
       }
   }
 
-  // So whoever is covered by a request stays covered.
+  // So whoever is covered by a request stays covered. That follows, and stays as rule 1 of
+  // NOTES.md.
   claim every method {
     every id in 0..@records.size {
       if (old self).is_stopped(id) { @is_stopped(id) }
@@ -111,6 +111,27 @@ pub spec fn Book.are_on_separate_calls(self, a: Int, b: Int) -> Bool {
 pub spec fn Book.has_one_volunteer_per_household(self) -> Bool {
   every i in 0..@calls.size {
     every j in 0..i { not @are_housemates(@calls[i].contact, @calls[j].contact) }
+  }
+}
+
+pub spec fn has_the_same_numbers(before: Book, after: Book) -> Bool {
+  after.records.size == before.records.size
+    and every id, was in before.records { after.records[id].number == was.number }
+}
+
+// Unlike the numbers, the households only stay the same until there's a merge.
+pub spec fn has_the_same_households(before: Book, after: Book) -> Bool {
+  has_the_same_numbers(before, after) and every id, was in before.records {
+    after.records[id].household == was.household
+      and after.records[id].is_merged_away == was.is_merged_away
+  }
+}
+
+pub spec fn has_the_same_calls(before: Book, after: Book) -> Bool {
+  after.calls.size == before.calls.size and every i, call in before.calls {
+    after.calls[i].volunteer == call.volunteer
+      and call.contact < after.records.size
+      and after.are_housemates(after.calls[i].contact, call.contact)
   }
 }
 
@@ -368,14 +389,6 @@ pub spec fn is_merged(before: Book, after: Book, kept: ContactId, dropped: Conta
           is_merged_away: was.is_merged_away or id == dropped,
         }
     }
-}
-
-pub spec fn has_the_same_calls(before: Book, after: Book) -> Bool {
-  after.calls.size == before.calls.size and every i, call in before.calls {
-    after.calls[i].volunteer == call.volunteer
-      and call.contact < after.records.size
-      and after.are_housemates(after.calls[i].contact, call.contact)
-  }
 }
 
 // Merges two records of one person, which makes one household of both their numbers. A call to the

@@ -1,18 +1,10 @@
 // Whom each volunteer rings first, once a replay has reached the end of its log.
-import ./book { Book, Call, is_on_file }
+import ./book { Book, Call, has_the_same_households, is_on_file }
 import ./campaign { ContactId, Volunteer, have_different_names }
 import ./selection { Choice }
 
 // A choice of none sends the volunteer away.
 pub data Line { volunteer: Text, choice: Choice? }
-
-spec fn has_the_same_households(before: Book, after: Book) -> Bool {
-  after.records.size == before.records.size and every id, was in before.records {
-    after.records[id].number == was.number
-      and after.records[id].household == was.household
-      and after.records[id].is_merged_away == was.is_merged_away
-  }
-}
 
 spec fn is_named(volunteers: [Volunteer], name: Str) -> Bool {
   any volunteer in volunteers { volunteer.name == name }

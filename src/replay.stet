@@ -1,5 +1,5 @@
 // Replays a real call log through a Shadow, and finds whom we've wronged and whom we owe a call.
-import ./book { Book, Call, Promise }
+import ./book { Book, Call, Promise, has_the_same_numbers }
 import ./call_log { Step }
 import ./campaign { Contact, ContactId }
 import ./history { Entry }
@@ -21,11 +21,6 @@ spec fn is_unwanted(book: Book, step: Step) -> Bool {
   step.action is :asks(_, some(contact))
     and contact < book.records.size
     and book.is_stopped(contact)
-}
-
-spec fn has_the_same_numbers(before: Book, after: Book) -> Bool {
-  after.records.size == before.records.size
-    and every id, was in before.records { after.records[id].number == was.number }
 }
 
 spec fn share_a_number(book: Book, a: ContactId, b: ContactId) -> Bool {
