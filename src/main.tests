@@ -2,6 +2,7 @@
 // tests of the whole command are in end_to_end/, with a file for each subject.
 import glue { LibraryError }
 import system { FakeDisk, FakeEnv, FakeLog, FakeStdout }
+import ./call_log
 import ./end_to_end/command { one_contact, run_on_files }
 import ./helpers { contacts_of, rosa, street, turn_of }
 import ./old_queue { Legacy }
