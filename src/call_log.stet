@@ -87,9 +87,7 @@ fn Reader.add(edit self, cells: [Text]) {
 }
 
 fn read_time(what: Str, cell: Str) -> Moment {
-  wall_clock.parse(cell) else fail BadRow {
-    reason: "the {what} \"{cell}\" has to be a real date and time, written as 2027-01-05 18:00",
-  }
+  wall_clock.parse(cell) else fail BadRow { reason: "the {what} {wall_clock.complaint(cell)}" }
 }
 
 // Returns none if one of them is empty.

@@ -22,10 +22,7 @@ pub fn read(entries: [Text], time: Str) -> Roster {
     volunteers.push(volunteer)
   }
 
-  at = wall_clock.parse(time) else fail BadOption {
-    reason: "--at \"{time}\" has to be a real date and time, written as 2027-01-05 18:00",
-  }
-
+  at = wall_clock.parse(time) else fail BadOption { reason: "--at {wall_clock.complaint(time)}" }
   Roster { volunteers, at }
 }
 

@@ -12,6 +12,11 @@ pub fn parse(text: Str) -> Moment? {
   date.at(try TimeOfDay.parse(clock))
 }
 
+// Says what's wrong with a time that `parse` refuses.
+pub fn complaint(text: Str) -> Text {
+  "\"{text}\" has to be a real date and time, written as 2027-01-05 18:00"
+}
+
 pub fn format(moment: Moment) -> Text { "{time.date(moment)} {hour_and_minute(moment)}" }
 
 pub fn hour_and_minute(moment: Moment) -> Text {
