@@ -1,8 +1,9 @@
 // What the new selection knows about the old queue's contacts. It keeps its own account of calls,
 // callbacks and requests not to be called, because the old records lose some of those in a merge.
 //
-// While the old queue's choices are being rung, the book has to record calls that break the rules.
-// So it refuses none of them, and selection.stet is what keeps the new choices within the rules.
+// It records each call that's rung, whether the new selection chose it, the old queue did or a log
+// says that it was made. The last two can break the rules, so the book refuses no call, and
+// selection.stet is what keeps the new choices within them.
 import ./campaign { Callback, Contact, ContactId, Language, Outcome }
 import ./phone { Number }
 

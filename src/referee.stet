@@ -1,5 +1,6 @@
-// Judges a choice by either queue, from the history alone. It states the rules a second time on
-// purpose: if it shared them with the book or the selection, it would share their mistakes.
+// Judges a choice by either version, or a call that a log says was made, from the history alone. It
+// states the rules a second time on purpose: if it shared them with the book or the selection, it
+// would share their mistakes.
 import ./campaign { Callback, ContactId, Language, Outcome, Volunteer }
 import ./history { Entry, History }
 
@@ -28,17 +29,17 @@ data Standing {
 
 fn Standing.of(entries: [Entry]) -> Standing {
   var standing = Standing {}
-  for entry in entries { standing.replay(entry) }
+  for entry in entries { standing.apply(entry) }
   standing
 }
 
-fn Standing.replay(edit self, entry: Entry) {
+fn Standing.apply(edit self, entry: Entry) {
   match entry.event {
     :given_to(_) => @open_calls.push(entry)
     :wrote_in => @request = @request else entry
     :reported(volunteer, outcome) => {
       @open_calls.retain(call => call.event != :given_to(volunteer))
-      @replay_report(entry, outcome)
+      @apply_report(entry, outcome)
     }
     :merged_into(kept) => {
       for edit owed in @owed {
@@ -53,7 +54,7 @@ fn Standing.replay(edit self, entry: Entry) {
   }
 }
 
-fn Standing.replay_report(edit self, entry: Entry, outcome: Outcome) {
+fn Standing.apply_report(edit self, entry: Entry, outcome: Outcome) {
   if outcome is :unfinished { return }
   @owed.retain(owed => {
     owed.contact != entry.contact or (outcome is :no_answer and entry.at < owed.callback.due)

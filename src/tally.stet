@@ -1,4 +1,5 @@
-// Counts what the two versions did, for the summary at the end of a run.
+// Counts the requests, and the faults of each version and of a log's calls, for the summary at the
+// end of a run.
 import unicode
 import ./referee { Rule }
 import ./shadow { Chooser, Turn }
