@@ -4,7 +4,7 @@
 // It records each call that's rung, whether the new selection chose it, the old queue did or a log
 // says that it was made. The last two can break the rules, so the book refuses no call, and
 // selection.stet is what keeps the new choices within them.
-import ./campaign { Callback, Contact, ContactId, Language, Outcome }
+import ./campaign { Callback, Contact, ContactIndex, Language, Outcome }
 import ./phone { Number }
 
 pub data Record {
@@ -21,15 +21,16 @@ pub data Record {
   is_merged_away: Bool = false,
 }
 
-pub data Call { volunteer: Text, contact: ContactId }
-pub data Promise { contact: ContactId, callback: Callback }
+pub data Call { volunteer: Text, contact: ContactIndex }
+pub data Promise { contact: ContactIndex, callback: Callback }
 
 pub type Book {
   pub readonly records: List<Record>,
   pub readonly stopped: Set<Number> = Set(),  // The numbers that asked not to be called.
   pub readonly calls: List<Call> = [],        // Those that haven't been reported.
   pub readonly promises: List<Promise> = [],
-  members: Map<Number, List<ContactId>>,  // Of each household, so a merge needn't search the file.
+  // Of each household, so a merge needn't search the file.
+  members: Map<Number, List<ContactIndex>>,
 }
   claim lists_the_households(@members, @records)
   claim every call in @calls { is_on_file(@records, call.contact) }
@@ -61,21 +62,23 @@ pub type Book {
   // So whoever is covered by a request stays covered. That follows, and stays as rule 1 of
   // NOTES.md.
   claim every method {
-    every id in 0..@records.size {
-      if (old self).is_stopped(id) { @is_stopped(id) }
+    every index in 0..@records.size {
+      if (old self).is_stopped(index) { @is_stopped(index) }
     }
   }
 
-spec fn lists_the_households(members: Map<Number, List<ContactId>>, records: [Record]) -> Bool {
-  (every id in 0..records.size {
-    members.get(records[id].household) is some(ids) and ids.has(id)
+spec fn lists_the_households(members: Map<Number, List<ContactIndex>>, records: [Record]) -> Bool {
+  (every index in 0..records.size {
+    members.get(records[index].household) is some(listed) and listed.has(index)
   })
-    and every household, ids in members {
-      every id in ids { id < records.size and records[id].household == household }
+    and every household, listed in members {
+      every index in listed {
+        index < records.size and records[index].household == household
+      }
     }
 }
 
-pub fn is_on_file(records: [Record], contact: ContactId) -> Bool {
+pub fn is_on_file(records: [Record], contact: ContactIndex) -> Bool {
   contact < records.size and not records[contact].is_merged_away
 }
 
@@ -100,7 +103,7 @@ spec fn Book.is_with_another(self, contact: Int, volunteer: Str) -> Bool {
 }
 
 // The new selection never gives a volunteer a number that's closed to them (see `Shadow.ask`).
-pub spec fn Book.is_closed_to(self, contact: ContactId, volunteer: Str) -> Bool {
+pub spec fn Book.is_closed_to(self, contact: ContactIndex, volunteer: Str) -> Bool {
   contact < @records.size and (@is_stopped(contact) or @is_with_another(contact, volunteer))
 }
 
@@ -117,14 +120,14 @@ pub spec fn Book.has_one_volunteer_per_household(self) -> Bool {
 
 pub spec fn has_the_same_numbers(before: Book, after: Book) -> Bool {
   after.records.size == before.records.size
-    and every id, was in before.records { after.records[id].number == was.number }
+    and every index, was in before.records { after.records[index].number == was.number }
 }
 
 // Unlike the numbers, the households only stay the same until there's a merge.
 pub spec fn has_the_same_households(before: Book, after: Book) -> Bool {
-  has_the_same_numbers(before, after) and every id, was in before.records {
-    after.records[id].household == was.household
-      and after.records[id].is_merged_away == was.is_merged_away
+  has_the_same_numbers(before, after) and every index, was in before.records {
+    after.records[index].household == was.household
+      and after.records[index].is_merged_away == was.is_merged_away
   }
 }
 
@@ -147,9 +150,9 @@ pub fn Book.new(contacts: [Contact]) -> Book {
 
   // Each number is its own household until there's a merge.
   claim if succeeds {
-    every id in 0..contacts.size {
-      spec record = result.records[id]
-      phone.parse(contacts[id].phone) == record.number and record.household == record.number
+    every index in 0..contacts.size {
+      spec record = result.records[index]
+      phone.parse(contacts[index].phone) == record.number and record.household == record.number
     }
   }
 
@@ -158,11 +161,11 @@ pub fn Book.new(contacts: [Contact]) -> Book {
   claim if succeeds {
     result.stopped.is_empty()
       and result.promises.is_empty()
-      and every id, record in result.records {
+      and every index, record in result.records {
         record == Record {
           number: record.number,
           household: record.number,
-          filed_language: contacts[id].language,
+          filed_language: contacts[index].language,
           requested_language: none,
           attempts: 0,
           has_talked: false,
@@ -172,7 +175,7 @@ pub fn Book.new(contacts: [Contact]) -> Book {
       }
   }
 
-  var records = List<Record>(), members = Map<Number, List<ContactId>>()
+  var records = List<Record>(), members = Map<Number, List<ContactIndex>>()
   for contact in contacts {
     number = contact.number()
     members.get_or_insert(number, []).push(records.size)
@@ -193,15 +196,15 @@ pub fn Book.call_of(self, volunteer: Str) -> Int? {
 }
 
 // Says whether anyone in the household has asked not to be called.
-pub fn Book.must_not_call(self, contact: ContactId) -> Bool {
+pub fn Book.must_not_call(self, contact: ContactIndex) -> Bool {
   require contact < @records.size
   claim result == @is_stopped(contact)
 
   housemates = @members.get(@records[contact].household) else panic("every household is listed")
-  housemates.any(id => @stopped.has(@records[id].number))
+  housemates.any(index => @stopped.has(@records[index].number))
 }
 
-pub fn Book.start_call(edit self, volunteer: Str, contact: ContactId) {
+pub fn Book.start_call(edit self, volunteer: Str, contact: ContactIndex) {
   require is_on_file(@records, contact), @call_of(volunteer) is none
   claim @calls == old @calls + [Call { volunteer, contact }]
   claim @promises == old @promises and @records == old @records
@@ -213,7 +216,7 @@ pub fn Book.start_call(edit self, volunteer: Str, contact: ContactId) {
   @calls.push(Call { volunteer, contact })
 }
 
-pub fn Book.stop_calling(edit self, contact: ContactId) {
+pub fn Book.stop_calling(edit self, contact: ContactIndex) {
   require contact < @records.size
   claim stops_only(old @stopped, @stopped, @records[contact].number)
   claim @calls == old @calls and @promises == old @promises and @records == old @records
@@ -286,18 +289,18 @@ pub spec fn is_reported(
 pub data NotOnACall {}
 
 // Ends the volunteer's call, and returns whom it was to.
-pub fn Book.report(edit self, volunteer: Str, outcome: Outcome, now: Moment) -> ContactId {
+pub fn Book.report(edit self, volunteer: Str, outcome: Outcome, now: Moment) -> ContactIndex {
   claim fails == ((old self).call_of(volunteer) is none)
   claim if fails { identical(self, old self) }
   claim if succeeds { is_reported(old self, self, volunteer, outcome, now) }
 
   // These two follow from `is_reported`. They stay because they state rules 1 and 2 of NOTES.md in
   // terms of households, so they would catch a mistake that it shared with the code.
-  claim every id in 0..@records.size {
-    @is_stopped(id)
-      == ((old self).is_stopped(id)
+  claim every index in 0..@records.size {
+    @is_stopped(index)
+      == ((old self).is_stopped(index)
         or (outcome is :do_not_call and any call in old @calls {
-          call.volunteer == volunteer and @are_housemates(id, call.contact)
+          call.volunteer == volunteer and @are_housemates(index, call.contact)
         }))
   }
 
@@ -335,7 +338,7 @@ pub spec fn is_given_up(before: Book, after: Book, volunteer: Str, now: Moment) 
 }
 
 // Closes the call that the volunteer hasn't reported, if they have one, and returns whom it was to.
-pub fn Book.give_up_call(edit self, volunteer: Str, now: Moment) -> ContactId? {
+pub fn Book.give_up_call(edit self, volunteer: Str, now: Moment) -> ContactIndex? {
   claim is_given_up(old self, self, volunteer, now)
 
   @report(volunteer, :unfinished, now) catch NotOnACall(_) { none }
@@ -347,7 +350,12 @@ fn Book.has_call_to(self, household: Number) -> Bool {
   @calls.any(call => @records[call.contact].household == household)
 }
 
-fn Book.merge_refusal(self, kept: ContactId, dropped: ContactId, can_wait: Bool) -> MergeRefusal? {
+fn Book.merge_refusal(
+  self,
+  kept: ContactIndex,
+  dropped: ContactIndex,
+  can_wait: Bool,
+) -> MergeRefusal? {
   if kept == dropped or @records[kept].is_merged_away or @records[dropped].is_merged_away {
     return :not_two_records
   }
@@ -358,7 +366,12 @@ fn Book.merge_refusal(self, kept: ContactId, dropped: ContactId, can_wait: Bool)
 }
 
 // Says all that a merge does to the book.
-pub spec fn is_merged(before: Book, after: Book, kept: ContactId, dropped: ContactId) -> Bool {
+pub spec fn is_merged(
+  before: Book,
+  after: Book,
+  kept: ContactIndex,
+  dropped: ContactIndex,
+) -> Bool {
   (own, other) = (before.records[kept], before.records[dropped])
   person = after.records[kept]
   moved_calls = before.calls.map(call => {
@@ -382,12 +395,16 @@ pub spec fn is_merged(before: Book, after: Book, kept: ContactId, dropped: Conta
       },
     }
     and after.records.size == before.records.size
-    and every id, was in before.records {
-      id == kept
-        or after.records[id] == Record {
+    and every index, was in before.records {
+      index == kept
+        or after.records[index] == Record {
           ..was,
-          household: if before.are_housemates(id, dropped) { own.household } else { was.household },
-          is_merged_away: was.is_merged_away or id == dropped,
+          household: if before.are_housemates(index, dropped) {
+            own.household
+          } else {
+            was.household
+          },
+          is_merged_away: was.is_merged_away or index == dropped,
         }
     }
 }
@@ -395,7 +412,7 @@ pub spec fn is_merged(before: Book, after: Book, kept: ContactId, dropped: Conta
 // Merges two records of one person, which makes one household of both their numbers. A call to the
 // dropped record goes on as a call to the kept one, so that's whose report it will be. A merge
 // that can't wait is made even if that leaves the household with two volunteers.
-pub fn Book.merge(edit self, kept: ContactId, dropped: ContactId, can_wait: Bool = true) {
+pub fn Book.merge(edit self, kept: ContactIndex, dropped: ContactIndex, can_wait: Bool = true) {
   require kept < @records.size, dropped < @records.size
   claim fails
     == (kept == dropped
@@ -407,9 +424,9 @@ pub fn Book.merge(edit self, kept: ContactId, dropped: ContactId, can_wait: Bool
 
   // These two follow from `is_merged`, and stay for the same reason as those in `report`.
   claim if succeeds and ((old self).is_stopped(kept) or (old self).is_stopped(dropped)) {
-    every id in 0..@records.size {
-      if (old self).are_housemates(id, kept) or (old self).are_housemates(id, dropped) {
-        @is_stopped(id)
+    every index in 0..@records.size {
+      if (old self).are_housemates(index, kept) or (old self).are_housemates(index, dropped) {
+        @is_stopped(index)
       }
     }
   }
@@ -439,15 +456,15 @@ pub fn Book.merge(edit self, kept: ContactId, dropped: ContactId, can_wait: Bool
 
 fn move_household(
   edit records: List<Record>,
-  edit members: Map<Number, List<ContactId>>,
+  edit members: Map<Number, List<ContactIndex>>,
   from: Number,
   to: Number,
 ) {
   proved require lists_the_households(members, records), members.has(from)
   claim records.size == (old records).size
-  claim every id in 0..records.size {
-    spec before = (old records)[id]
-    records[id]
+  claim every index in 0..records.size {
+    spec before = (old records)[index]
+    records[index]
       == if before.household == from { Record { ..before, household: to } } else { before }
   }
 
@@ -455,14 +472,14 @@ fn move_household(
 
   if from == to { return }
   moved = members.swap_remove(from) else panic("every household is listed")
-  for done, id in moved {
+  for done, index in moved {
     invariant every other in 0..records.size {
       spec before = (old records)[other]
       records[other]
         == if moved[..done].has(other) { Record { ..before, household: to } } else { before }
     }
 
-    records[id].household = to
+    records[index].household = to
   }
 
   members.get_or_insert(to, []).extend(moved)

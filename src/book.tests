@@ -3,10 +3,10 @@ import ./helpers {
   at, call_back, contacts_of, kim, luis, omar, ring, rosa, rosa_again, street, tom,
 }
 
-fn Book.household_of(self, contact: ContactId) -> List<Int> {
+fn Book.household_of(self, contact: ContactIndex) -> List<Int> {
   street()
-    .map(person => Int(person.id))
-    .filter(id => @records[id].household == @records[contact].household)
+    .map(person => Int(person.index))
+    .filter(index => @records[index].household == @records[contact].household)
 }
 
 test "a household is everyone on a number, however it's spelled" {

@@ -1,6 +1,6 @@
 // Reads the campaign's own call log. All of it is checked here, so that a bad line is found before
 // anything has been printed.
-import ./campaign { Callback, ContactId, Language, Outcome, Volunteer }
+import ./campaign { Callback, ContactIndex, Language, Outcome, Volunteer }
 import ./sheet { BadLine, BadRow }
 import ./wall_clock
 
@@ -8,10 +8,10 @@ pub const header = "time,event,volunteer,record,language,due,into"
 
 // Each record is one that's on file at the time, and a report is of the volunteer's open call.
 pub type Action =
-  | asks(Volunteer, given: ContactId?)
+  | asks(Volunteer, given: ContactIndex?)
   | reports(volunteer: Text, Outcome)
-  | write_in(ContactId)
-  | merge(kept: ContactId, dropped: ContactId)
+  | write_in(ContactIndex)
+  | merge(kept: ContactIndex, dropped: ContactIndex)
   | close
 
 pub data Step { at: Moment, action: Action }
@@ -48,9 +48,9 @@ fn Event.check(self, column: Str, need: Need, cell: Str) {
 }
 
 type Reader {
-  positions: Map<Text, ContactId> = Map(),
-  merged_into: Map<ContactId, ContactId> = Map(),
-  open_calls: Map<Text, ContactId> = Map(),  // Each record is as it was when the call began.
+  positions: Map<Text, ContactIndex> = Map(),
+  merged_into: Map<ContactIndex, ContactIndex> = Map(),
+  open_calls: Map<Text, ContactIndex> = Map(),  // Each record is as it was when the call began.
   steps: List<Step> = [],
 }
 
@@ -100,7 +100,7 @@ fn Reader.ask(edit self, name: Str, record: Str, spoken: Str) -> Action {
   languages = parse_languages(spoken)
     else fail BadRow { reason: "one of the languages \"{spoken}\" is empty" }
 
-  given: ContactId? = if record.is_empty() { none } else { @find(record) }
+  given: ContactIndex? = if record.is_empty() { none } else { @find(record) }
   _ = @open_calls.swap_remove(name)
   if given is some(contact) { @open_calls[name] = contact }
   :asks(Volunteer { name, languages }, given)
@@ -126,11 +126,11 @@ fn Reader.merge(edit self, record: Str, into: Str) -> Action {
 }
 
 // Returns the record that an id now stands for.
-fn Reader.find(self, id: Str) -> ContactId {
+fn Reader.find(self, id: Str) -> ContactIndex {
   @kept_for(@positions.get(id) else fail BadRow { reason: "the id \"{id}\" is unknown" })
 }
 
-fn Reader.kept_for(self, contact: ContactId) -> ContactId {
+fn Reader.kept_for(self, contact: ContactIndex) -> ContactIndex {
   var kept = contact
   while @merged_into.get(kept) is some(next) { kept = next }
   kept

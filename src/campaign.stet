@@ -4,21 +4,24 @@ import ./phone { Number }
 // Any name, which is matched exactly.
 pub type Language = Text
 
-// A record's position in the contact file. It isn't reused after a merge.
-pub type ContactId = Size
+// A record's position in the contact file, which isn't reused after a merge. It's not the id that a
+// real file gives the record: those are only read and printed.
+pub type ContactIndex = Size
 
 // A record as the old queue keeps it. The phone number is spelled however it was typed.
 pub data Contact {
-  id: ContactId,
+  index: ContactIndex,
   first_name: Text,
   last_name: Text,
   phone: Text,
   language: Language,
 }
 
-pub data BadNumber { contact: ContactId }
+pub data BadNumber { contact: ContactIndex }
 
-pub fn Contact.number(self) -> Number { phone.parse(@phone) else fail BadNumber { contact: @id } }
+pub fn Contact.number(self) -> Number {
+  phone.parse(@phone) else fail BadNumber { contact: @index }
+}
 
 // No two volunteers have the same name.
 pub data Volunteer { name: Text, languages: List<Language> }

@@ -1,11 +1,11 @@
 // Reads the campaign's own contact file.
-import ./campaign { Contact, ContactId }
+import ./campaign { Contact, ContactIndex }
 import ./phone
 import ./sheet { BadLine, BadRow }
 
 pub const header = "id,first_name,last_name,phone,language"
 
-// `ids` has each contact's own id, in the file's order.
+// `ids` has each contact's id as the file gives it, at the contact's index.
 pub data ContactFile { contacts: List<Contact>, ids: List<Text> }
 
 pub data BadContacts { lines: List<BadLine> }
@@ -33,7 +33,13 @@ pub fn read(file: [u8]) -> ContactFile {
 
     if language.is_empty() { reasons.push("the language is empty") }
     if not reasons.is_empty() { fail BadRow { reason: reasons.join("; ") } }
-    contacts.push(Contact { id: contacts.size, first_name, last_name, phone: spelling, language })
+    contacts.push(Contact {
+      index: contacts.size,
+      first_name,
+      last_name,
+      phone: spelling,
+      language,
+    })
   })
 
   if not lines.is_empty() { fail BadContacts { lines } }

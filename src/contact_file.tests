@@ -3,14 +3,14 @@ test "contacts are numbered in the file's order, and keep their own ids and spel
     == ContactFile {
       contacts: [
         Contact {
-          id: 0,
+          index: 0,
           first_name: "",
           last_name: "",
           phone: "+1 (202) 555.0100",
           language: "Somali",
         },
         Contact {
-          id: 1,
+          index: 1,
           first_name: "Tom",
           last_name: "Lee, Jr.",
           phone: "2025550101",

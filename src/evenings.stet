@@ -1,7 +1,7 @@
 // Plays invented evenings of calls through a Shadow, a minute at a time.
 import random { Rng }
 import ./book { Book, has_the_same_calls }
-import ./campaign { Callback, Contact, ContactId, Language, Outcome, Volunteer }
+import ./campaign { Callback, Contact, ContactIndex, Language, Outcome, Volunteer }
 import ./old_queue { OldQueue }
 import ./shadow { Shadow, Turn, Version }
 import ./town { Duplicate, HouseholdCount, Town }
@@ -42,7 +42,7 @@ spec fn reports_in_time(seat: Seat, minute: Int) -> Bool {
 }
 
 // The office's work, which goes on during the calls.
-type Task = merge(Duplicate) | write_in(ContactId)
+type Task = merge(Duplicate) | write_in(ContactIndex)
 data Errand { at: Moment, task: Task }
 
 spec fn is_done(book: Book, task: Task) -> Bool {
@@ -170,7 +170,7 @@ fn invent_errands(edit rng: Rng, invented: Town, evenings: EveningCount) -> List
 
   var tasks = invented.duplicates.map(duplicate => Task.merge(duplicate))
   for contact in invented.contacts {
-    if rng.chance(0.02) { tasks.push(:write_in(contact.id)) }
+    if rng.chance(0.02) { tasks.push(:write_in(contact.index)) }
   }
 
   var errands = List<Errand>()

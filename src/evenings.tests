@@ -49,7 +49,7 @@ fn player_of_street(errands: [Errand]) -> Player {
   Player { rng, town: invented, shadow: both, errands: errands.reversed() }
 }
 
-fn merge_at(minute: Int, kept: ContactId, dropped: ContactId) -> Errand {
+fn merge_at(minute: Int, kept: ContactIndex, dropped: ContactIndex) -> Errand {
   Errand { at: time_of(0, minute), task: :merge(Duplicate { kept, dropped }) }
 }
 
@@ -116,7 +116,8 @@ fn town_and_errands(plan: Plan) -> (Town, List<Errand>) {
 test "every request that comes to the office is passed on, and so is every merge" {
   plan = Plan { ..usual, households: 200, seed: each(1, 2), lead: each(Version.all) }
   (invented, errands) = town_and_errands(plan)
-  requests = errands.filter_map(errand => if errand.task is :write_in(id) { id } else { none })
+  requests =
+    errands.filter_map(errand => if errand.task is :write_in(index) { index } else { none })
   _ = turns_of(plan)
 
   expect requests.size > 0 and invented.duplicates.size > 0
@@ -180,10 +181,10 @@ test "the two versions' records are compared at the end of every evening" {
 
 type Heard =
   | asked
-  | given(volunteer: Text, ContactId)
+  | given(volunteer: Text, ContactIndex)
   | reported(volunteer: Text, Outcome, Moment)
-  | wrote_in(ContactId)
-  | merged(kept: ContactId, dropped: ContactId)
+  | wrote_in(ContactIndex)
+  | merged(kept: ContactIndex, dropped: ContactIndex)
 
 // Returns all that the old queue was told, in order. That owes nothing to the book or the history.
 fn heard_by_python() -> List<Heard> {

@@ -1,6 +1,6 @@
 // The people, volunteers and helpers that tests share.
 import ./book { Book }
-import ./campaign { Callback, Contact, ContactId, Language, Outcome, Volunteer }
+import ./campaign { Callback, Contact, ContactIndex, Language, Outcome, Volunteer }
 import ./selection { Choice }
 import ./shadow { Pick, Turn }
 
@@ -24,12 +24,12 @@ pub const cruz = Volunteer { name: "Cruz", languages: ["English", "Spanish"] }
 pub const dao = Volunteer { name: "Dao", languages: ["English", "Spanish", "Vietnamese"] }
 
 // Rosa, Luis and their lodger Tom share a phone. Rosa has a second record, on Kim's phone.
-pub const rosa: ContactId = 0
-pub const luis: ContactId = 1
-pub const tom: ContactId = 2
-pub const kim: ContactId = 3
-pub const rosa_again: ContactId = 4
-pub const omar: ContactId = 5
+pub const rosa: ContactIndex = 0
+pub const luis: ContactIndex = 1
+pub const tom: ContactIndex = 2
+pub const kim: ContactIndex = 3
+pub const rosa_again: ContactIndex = 4
+pub const omar: ContactIndex = 5
 
 pub fn street() -> List<Contact> {
   contacts_of([
@@ -44,8 +44,8 @@ pub fn street() -> List<Contact> {
 
 pub fn contacts_of(rows: [(Str, Str, Str)]) -> List<Contact> {
   var contacts = List<Contact>()
-  for id, (first_name, last_name, phone) in rows {
-    contacts.push(Contact { id, first_name, last_name, phone, language: "English" })
+  for index, (first_name, last_name, phone) in rows {
+    contacts.push(Contact { index, first_name, last_name, phone, language: "English" })
   }
 
   contacts
@@ -59,7 +59,7 @@ pub fn call_back(minutes: Int, language: Language = "English") -> Outcome {
 }
 
 // Ann is given the contact, and reports at once.
-pub fn ring(edit book: Book, contact: ContactId, outcome: Outcome, minutes: Int = 0) {
+pub fn ring(edit book: Book, contact: ContactIndex, outcome: Outcome, minutes: Int = 0) {
   book.start_call("Ann", contact)
   _ = book.report("Ann", outcome, at(minutes))
 }

@@ -1,21 +1,21 @@
 // Everything that has happened, looked up by household. It finds households in its own way, and not
 // from the book, so that the referee can catch a mistake in the book.
-import ./campaign { Contact, ContactId, Outcome }
+import ./campaign { Contact, ContactIndex, Outcome }
 import ./phone { Number }
 
 pub type Event =
   | given_to(volunteer: Text)
   | reported(volunteer: Text, outcome: Outcome)
   | wrote_in  // The person asked the office not to call.
-  | merged_into(ContactId)
+  | merged_into(ContactIndex)
 
-pub data Entry { at: Moment, contact: ContactId, event: Event }
+pub data Entry { at: Moment, contact: ContactIndex, event: Event }
 
 // Its members are in the file's order, including any merged away, and its entries in time order.
-pub data Household { members: List<ContactId>, entries: List<Entry> }
+pub data Household { members: List<ContactIndex>, entries: List<Entry> }
 
 // Who is in a household, in no order, and where their entries are, in time order.
-data Group { members: List<ContactId> = [], positions: List<Int> = [] }
+data Group { members: List<ContactIndex> = [], positions: List<Int> = [] }
 
 pub type History {
   pub readonly contacts: List<Contact>,
@@ -26,10 +26,10 @@ pub type History {
 
 pub fn History.new(take contacts: List<Contact>) -> History {
   var groups = List<Group>(), group_of = List<Int>(), on_number = Map<Number, Int>()
-  for id, contact in contacts {
+  for index, contact in contacts {
     group = on_number.get_or_insert(contact.number(), groups.size)
     if group == groups.size { groups.push(Group {}) }
-    groups[group].members.push(id)
+    groups[group].members.push(index)
     group_of.push(group)
   }
 
@@ -55,10 +55,10 @@ pub fn History.add(edit self, take entry: Entry) {
 }
 
 // Returns the whole household's entries, in time order, without going through its members.
-pub fn History.entries_of(self, contact: ContactId) -> List<Entry> {
+pub fn History.entries_of(self, contact: ContactIndex) -> List<Entry> {
   @groups[@group_of[contact]].positions.map(position => @entries[position])
 }
 
-pub fn History.household_of(self, contact: ContactId) -> Household {
+pub fn History.household_of(self, contact: ContactIndex) -> Household {
   Household { members: @groups[@group_of[contact]].members.sorted(), entries: @entries_of(contact) }
 }

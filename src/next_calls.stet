@@ -1,6 +1,6 @@
 // Whom each volunteer rings first, once a replay has reached the end of its log.
 import ./book { Book, Call, has_the_same_households, is_on_file }
-import ./campaign { ContactId, Volunteer, have_different_names }
+import ./campaign { ContactIndex, Volunteer, have_different_names }
 import ./selection { Choice }
 
 // A choice of none sends the volunteer away.
@@ -11,7 +11,12 @@ spec fn is_named(volunteers: [Volunteer], name: Str) -> Bool {
 }
 
 // Says whether the household is on a line above, or with a volunteer who isn't named.
-spec fn is_taken(book: Book, volunteers: [Volunteer], above: [Line], contact: ContactId) -> Bool {
+spec fn is_taken(
+  book: Book,
+  volunteers: [Volunteer],
+  above: [Line],
+  contact: ContactIndex,
+) -> Bool {
   (any line in above {
     line.choice is some(choice) and book.are_housemates(contact, choice.contact())
   })

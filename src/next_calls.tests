@@ -4,7 +4,7 @@ import ./helpers {
   ann, at, ben, call_back, cruz, dao, kim, omar, ring, rosa, rosa_again, street, tom,
 }
 
-fn whom(book: Book, volunteers: [Volunteer], minutes: Int) -> List<ContactId?> {
+fn whom(book: Book, volunteers: [Volunteer], minutes: Int) -> List<ContactIndex?> {
   list(book, volunteers, at(minutes)).map(line => line.choice?.contact())
 }
 

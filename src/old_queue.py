@@ -15,7 +15,7 @@ class OldQueue:
     @staticmethod
     def open(contacts: list[Contact]) -> OldQueue:
         # Every request compares each record's language, which is quicker if they share one string.
-        records = [Record(c.id, c.first_name, c.last_name, c.phone, intern(c.language)) for c in contacts]
+        records = [Record(c.index, c.first_name, c.last_name, c.phone, intern(c.language)) for c in contacts]
         return OldQueue(CallQueue(records))
 
     def contacts(self) -> list[Contact]:

@@ -1,6 +1,6 @@
 // The older queue, legacy/callqueue.py, which old_queue.py connects to these declarations.
 import glue { LibraryError }
-import ./campaign { Contact, ContactId, Outcome, Volunteer }
+import ./campaign { Contact, ContactIndex, Outcome, Volunteer }
 
 pub foreign type OldQueue
 
@@ -11,10 +11,13 @@ pub port Legacy {
   OldQueue.contacts(self) readonly -> List<Contact> fails LibraryError
 
   // Says who it would ring, without starting the call.
-  OldQueue.choose(self, volunteer: Volunteer, now: Moment) readonly -> ContactId? fails LibraryError
+  OldQueue.choose(self, volunteer: Volunteer, now: Moment) readonly -> ContactIndex?
+    fails LibraryError
 
-  OldQueue.start_call(edit self, volunteer: Str, contact: ContactId, now: Moment) fails LibraryError
+  OldQueue.start_call(edit self, volunteer: Str, contact: ContactIndex, now: Moment)
+    fails LibraryError
+
   OldQueue.report(edit self, volunteer: Str, outcome: Outcome, now: Moment) fails LibraryError
-  OldQueue.stop_calling(edit self, contact: ContactId) fails LibraryError
-  OldQueue.merge(edit self, kept: ContactId, dropped: ContactId) fails LibraryError
+  OldQueue.stop_calling(edit self, contact: ContactIndex) fails LibraryError
+  OldQueue.merge(edit self, kept: ContactIndex, dropped: ContactIndex) fails LibraryError
 }

@@ -1,7 +1,7 @@
 // These run the real Python, and record how it behaves, including where it's wrong.
 import ./helpers { ann, at, ben, call_back, cruz, kim, luis, omar, rosa, rosa_again, street, tom }
 
-fn OldQueue.ring(edit self, contact: ContactId, outcome: Outcome, minutes: Int = 0) {
+fn OldQueue.ring(edit self, contact: ContactIndex, outcome: Outcome, minutes: Int = 0) {
   @start_call("Ann", contact, at(minutes))
   @report("Ann", outcome, at(minutes))
 }
@@ -10,12 +10,12 @@ test "the old queue gives back the records that it was given, less those merged 
   var queue = OldQueue.open(street())
   expect queue.contacts() == street()
   queue.merge(rosa, rosa_again)
-  expect queue.contacts().map(contact => contact.id) == [rosa, luis, tom, kim, omar]
+  expect queue.contacts().map(contact => contact.index) == [rosa, luis, tom, kim, omar]
 }
 
 test "the old queue rings whoever has been tried least, and gives up after three attempts" {
   var queue = OldQueue.open(street()[..2])
-  var rung = List<ContactId>()
+  var rung = List<ContactIndex>()
   for hour in 0..8 {
     contact = queue.choose(ann, at(hour * 60)) else continue
     queue.ring(contact, :no_answer, hour * 60)

@@ -1,7 +1,7 @@
 // Judges a choice by either version, or a call that a log says was made, from the history alone. It
 // states the rules a second time on purpose: if it shared them with the book or the selection, it
 // would share their mistakes.
-import ./campaign { Callback, ContactId, Language, Outcome, Volunteer }
+import ./campaign { Callback, ContactIndex, Language, Outcome, Volunteer }
 import ./history { Entry, History }
 
 pub table Rule    | breach: Str {
@@ -17,14 +17,14 @@ pub table Rule    | breach: Str {
 pub data Fault { rule: Rule, evidence: Entry? }
 
 // `contact` differs from the entry's if that record has since been merged away.
-data Owed { contact: ContactId, callback: Callback, entry: Entry }
+data Owed { contact: ContactIndex, callback: Callback, entry: Entry }
 
 // Where a household stands after everything in its history.
 data Standing {
   request: Entry? = none,
   open_calls: List<Entry> = [],
   owed: List<Owed> = [],
-  last_asked_for: Map<ContactId, Owed> = Map(),
+  last_asked_for: Map<ContactIndex, Owed> = Map(),
 }
 
 fn Standing.of(entries: [Entry]) -> Standing {
@@ -79,7 +79,7 @@ fn is_cooling_off_from(entry: Entry, now: Moment) -> Bool {
 
 pub type Referee {
   pub readonly history: History,
-  maybe_owed: Set<ContactId> = Set(),  // Has someone from each household that's owed a callback.
+  maybe_owed: Set<ContactIndex> = Set(),  // Has someone from each household that's owed a callback.
 }
 
 pub fn Referee.new(take history: History) -> Referee { Referee { history } }
@@ -96,7 +96,12 @@ pub fn Referee.witness(edit self, take entry: Entry) {
 }
 
 // Returns the rules that the choice would break. A choice of none sends the volunteer away.
-pub fn Referee.judge(self, choice: ContactId?, volunteer: Volunteer, now: Moment) -> List<Fault> {
+pub fn Referee.judge(
+  self,
+  choice: ContactIndex?,
+  volunteer: Volunteer,
+  now: Moment,
+) -> List<Fault> {
   contact = choice else return @passed_over(volunteer, now)
   entries = @history.entries_of(contact)
   standing = Standing.of(entries)

@@ -4,16 +4,16 @@ import ./history { Event }
 
 fn new_referee() -> Referee { Referee(History(street())) }
 
-fn Referee.see(edit self, contact: ContactId, event: Event, minutes: Int = 0) {
+fn Referee.see(edit self, contact: ContactIndex, event: Event, minutes: Int = 0) {
   @witness(Entry { at: at(minutes), contact, event })
 }
 
-fn Referee.see_call(edit self, contact: ContactId, outcome: Outcome, minutes: Int = 0) {
+fn Referee.see_call(edit self, contact: ContactIndex, outcome: Outcome, minutes: Int = 0) {
   @see(contact, :given_to("Ann"), minutes)
   @see(contact, :reported("Ann", outcome), minutes)
 }
 
-fn Referee.broken(self, choice: ContactId?, volunteer: Volunteer, minutes: Int) -> List<Rule> {
+fn Referee.broken(self, choice: ContactIndex?, volunteer: Volunteer, minutes: Int) -> List<Rule> {
   @judge(choice, volunteer, at(minutes)).map(fault => fault.rule)
 }
 
@@ -45,7 +45,7 @@ test "a household is with a volunteer until that volunteer reports" {
 test "passing over a due callback is a fault only for someone who speaks its language" {
   var referee = new_referee()
   referee.see_call(omar, call_back(30, "Spanish"))
-  choice: ContactId? = each(some(rosa), none)
+  choice: ContactIndex? = each(some(rosa), none)
   expect referee.broken(choice, cruz, 30) == [:callbacks_first]
   expect referee.broken(choice, cruz, 29) == [] and referee.broken(choice, ann, 30) == []
   expect referee.broken(omar, cruz, 30) == []

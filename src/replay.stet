@@ -1,7 +1,7 @@
 // Replays a real call log through a Shadow, and finds whom we've wronged and whom we owe a call.
 import ./book { Book, Call, Promise, has_the_same_numbers }
 import ./call_log { Step }
-import ./campaign { Contact, ContactId }
+import ./campaign { Contact, ContactIndex }
 import ./history { Entry }
 import ./old_queue { OldQueue }
 import ./shadow { Shadow, Turn }
@@ -23,7 +23,7 @@ spec fn is_unwanted(book: Book, step: Step) -> Bool {
     and book.is_stopped(contact)
 }
 
-spec fn share_a_number(book: Book, a: ContactId, b: ContactId) -> Bool {
+spec fn share_a_number(book: Book, a: ContactIndex, b: ContactIndex) -> Bool {
   max(a, b) < book.records.size and book.records[a].number == book.records[b].number
 }
 
@@ -139,14 +139,14 @@ fn follow(edit both: Shadow, step: Step) -> Turn? {
 
   // No line changes my number, or takes back my household's request not to be called.
   claim has_the_same_numbers((old both).book, both.book)
-  claim every id in 0..(old both).book.records.size {
-    if (old both).book.is_stopped(id) { both.book.is_stopped(id) }
+  claim every index in 0..(old both).book.records.size {
+    if (old both).book.is_stopped(index) { both.book.is_stopped(index) }
   }
 
   // Handing out a call stops nobody, so it can be judged by the book before it or after it.
   claim if succeeds and step.action is :asks(_, _) {
-    every id in 0..both.book.records.size {
-      both.book.is_stopped(id) == (old both).book.is_stopped(id)
+    every index in 0..both.book.records.size {
+      both.book.is_stopped(index) == (old both).book.is_stopped(index)
     }
   }
 

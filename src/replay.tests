@@ -1,4 +1,4 @@
-import ./campaign { Callback, ContactId, Outcome, Volunteer }
+import ./campaign { Callback, ContactIndex, Outcome, Volunteer }
 import ./helpers {
   Person, Result, Who, ann, at, ben, cruz, dao, kim, luis, omar, rosa, rosa_again, street, tom,
 }
@@ -17,8 +17,8 @@ fn findings_of(lines: Str) -> Findings {
   play(street(), steps_of(lines), turn => { expect turn.new_faults == [] })
 }
 
-fn Findings.rung(self) -> List<ContactId> { @unwanted_calls.map(call => call.contact) }
-fn Findings.waiting(self) -> List<ContactId> { @owed.map(promise => promise.contact) }
+fn Findings.rung(self) -> List<ContactIndex> { @unwanted_calls.map(call => call.contact) }
+fn Findings.waiting(self) -> List<ContactIndex> { @owed.map(promise => promise.contact) }
 
 test "a call is listed if it follows the request, even in the same minute" {
   expect findings_of("""
@@ -79,7 +79,7 @@ type Move =
 type Scribe {
   model: Model,
   now: Moment,
-  stands_for: List<ContactId> = [rosa, luis, tom, kim, rosa_again, omar],
+  stands_for: List<ContactIndex> = [rosa, luis, tom, kim, rosa_again, omar],
   lines: Text = "",
   unwanted_calls: List<Entry> = [],
 }
@@ -160,7 +160,7 @@ test "whatever a log says, both lists are the model's, and the referee agrees" (
   var scribe = Scribe { model: Model(street()), now: at(0) }
   for move in moves { scribe.make(move) }
 
-  var judged_wrong = List<(Moment, ContactId?)>()
+  var judged_wrong = List<(Moment, ContactIndex?)>()
   findings = play(street(), steps_of(scribe.lines), turn => {
     expect turn.new_faults == []
     if turn.log_pick is some(pick) and pick.faults.any(fault => fault.rule is :do_not_call) {

@@ -1,6 +1,6 @@
 // The new selection: who a volunteer should ring next.
 import ./book { Book, Promise, Record, is_on_file }
-import ./campaign { ContactId, Language, Volunteer }
+import ./campaign { ContactIndex, Language, Volunteer }
 import ./phone { Number }
 
 // Someone who has been rung this often is only rung again for a callback.
@@ -8,9 +8,9 @@ const max_attempts = 3
 
 // Whom to ring, and why. A fresh call is in the language that the person last asked for, or else
 // the one on file.
-pub type Choice = callback(Promise) | fresh(ContactId, Language)
+pub type Choice = callback(Promise) | fresh(ContactIndex, Language)
 
-pub fn Choice.contact(self) -> ContactId {
+pub fn Choice.contact(self) -> ContactIndex {
   match self {
     :callback(promise) => promise.contact
     :fresh(contact, _) => contact
@@ -124,8 +124,9 @@ pub fn choose(book: Book, volunteer: Volunteer, now: Moment) -> Choice? {
 
 // Returns the households that can't be rung even for a callback.
 fn unreachable_households(book: Book) -> Set<Number> {
-  claim every id in 0..book.records.size {
-    result.has(book.records[id].household) == (book.is_stopped(id) or book.is_on_a_call(id))
+  claim every index in 0..book.records.size {
+    result.has(book.records[index].household)
+      == (book.is_stopped(index) or book.is_on_a_call(index))
   }
 
   var households = Set<Number>()
@@ -139,10 +140,10 @@ fn unreachable_households(book: Book) -> Set<Number> {
 
 // Returns the households that are cooling off, or that expect their next call to be a callback.
 fn waiting_households(book: Book, now: Moment) -> Set<Number> {
-  claim every id in 0..book.records.size {
-    result.has(book.records[id].household)
-      == (is_cooling_off(book, id, now)
-        or any promise in book.promises { book.are_housemates(id, promise.contact) })
+  claim every index in 0..book.records.size {
+    result.has(book.records[index].household)
+      == (is_cooling_off(book, index, now)
+        or any promise in book.promises { book.are_housemates(index, promise.contact) })
   }
 
   var households = Set<Number>()
@@ -164,21 +165,21 @@ fn is_candidate(record: Record, volunteer: Volunteer, blocked: Set<Number>) -> B
 
 // A tie goes to the earlier record. The old queue has the same order, so the two only differ where
 // their rules do.
-fn least_tried(records: [Record], volunteer: Volunteer, blocked: Set<Number>) -> ContactId? {
+fn least_tried(records: [Record], volunteer: Volunteer, blocked: Set<Number>) -> ContactIndex? {
   claim if result is some(chosen) {
     chosen < records.size and is_candidate(records[chosen], volunteer, blocked)
   }
 
-  claim every id, record in records {
+  claim every index, record in records {
     if is_candidate(record, volunteer, blocked) {
-      result is some(chosen) and is_no_later(records, chosen, id)
+      result is some(chosen) and is_no_later(records, chosen, index)
     }
   }
 
-  var best: ContactId? = none
-  for id, record in records {
+  var best: ContactIndex? = none
+  for index, record in records {
     if best is some(chosen) and records[chosen].attempts <= record.attempts { continue }
-    if is_candidate(record, volunteer, blocked) { best = id }
+    if is_candidate(record, volunteer, blocked) { best = index }
   }
 
   best

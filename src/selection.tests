@@ -3,7 +3,7 @@ import ./helpers {
   ann, at, ben, call_back, cruz, kim, luis, omar, ring, rosa, rosa_again, street, tom,
 }
 
-fn next_for(book: Book, volunteer: Volunteer, minutes: Int) -> ContactId? {
+fn next_for(book: Book, volunteer: Volunteer, minutes: Int) -> ContactIndex? {
   choose(book, volunteer, at(minutes))?.contact()
 }
 
@@ -67,7 +67,7 @@ test "the whole household cools off" {
 }
 
 test "whoever has been tried least is next, until everyone has been tried three times" {
-  var book = Book(street()[..2]), rung = List<ContactId>()
+  var book = Book(street()[..2]), rung = List<ContactIndex>()
   for hour in 0..8 {
     contact = next_for(book, ann, hour * 60) else continue
     ring(edit book, contact, :no_answer, hour * 60)

@@ -2,7 +2,7 @@
 // choice rung, and both hear what happened. So they always choose from the same past. In a replay
 // neither leads, and the call that's rung is the log's.
 import ./book { Book, Call, is_on_file }
-import ./campaign { Contact, ContactId, Outcome, Volunteer }
+import ./campaign { Contact, ContactIndex, Outcome, Volunteer }
 import ./history { Entry, History, Household }
 import ./old_queue { OldQueue }
 import ./referee { Fault, Referee }
@@ -19,10 +19,10 @@ pub table Version | chooser: Chooser {
 
 // Where a request for a number comes from. A log also says whom the volunteer was given, which is
 // none if they were sent away.
-pub type Origin = invented | logged(given: ContactId?)
+pub type Origin = invented | logged(given: ContactIndex?)
 
 // What one chooser would do. A contact of none sends the volunteer away.
-pub data Pick { contact: ContactId?, faults: List<Fault> }
+pub data Pick { contact: ContactIndex?, faults: List<Fault> }
 
 // One request for a number.
 pub data Turn {
@@ -33,7 +33,7 @@ pub data Turn {
   new_faults: List<Fault>,
   log_pick: Pick? = none,       // What really happened, in a replay.
   households: List<Household>,  // Each one that a pick or a fault names, before this call began.
-  rung: ContactId?,
+  rung: ContactIndex?,
 }
 
 pub fn Turn.new_pick(self) -> Pick {
@@ -60,15 +60,15 @@ pub type Shadow {
   claim every method {
     @lead == old @lead
       and @book.records.size == (old @book).records.size
-      and every id in 0..@book.records.size {
-        if (old @book).is_stopped(id) { @book.is_stopped(id) }
+      and every index in 0..@book.records.size {
+        if (old @book).is_stopped(index) { @book.is_stopped(index) }
       }
   }
 
   // Nothing undoes a merge.
   claim every method {
-    every id, was in (old @book).records {
-      if was.is_merged_away { @book.records[id].is_merged_away }
+    every index, was in (old @book).records {
+      if was.is_merged_away { @book.records[index].is_merged_away }
     }
   }
 
@@ -84,7 +84,7 @@ pub fn Shadow.new(take queue: OldQueue, lead: Chooser) -> Shadow {
 
   contacts = queue.contacts()
   for position, contact in contacts {
-    if contact.id != position { fail WrongAnswer.misnumbered }
+    if contact.index != position { fail WrongAnswer.misnumbered }
   }
 
   Shadow { lead, queue, book: Book(contacts), referee: Referee(History(contacts)) }
@@ -177,7 +177,12 @@ pub fn Shadow.ask(
   turn
 }
 
-spec fn gains_only_the_call(before: Book, after: Book, volunteer: Str, rung: ContactId?) -> Bool {
+spec fn gains_only_the_call(
+  before: Book,
+  after: Book,
+  volunteer: Str,
+  rung: ContactIndex?,
+) -> Bool {
   after.records == before.records
     and after.promises == before.promises
     and identical(after.stopped, before.stopped)
@@ -212,7 +217,7 @@ spec fn rings_the_leaders_pick(turn: Turn, lead: Chooser, origin: Origin) -> Boo
   }
 }
 
-fn Shadow.judged(self, contact: ContactId?, volunteer: Volunteer, now: Moment) -> Pick {
+fn Shadow.judged(self, contact: ContactIndex?, volunteer: Volunteer, now: Moment) -> Pick {
   Pick { contact, faults: @referee.judge(contact, volunteer, now) }
 }
 
@@ -247,7 +252,7 @@ pub fn Shadow.give_up_call(edit self, volunteer: Str, now: Moment) {
 // Tells the old queue and the referee of a report that the book has recorded.
 fn Shadow.pass_on_report(
   edit self,
-  contact: ContactId,
+  contact: ContactIndex,
   volunteer: Str,
   outcome: Outcome,
   now: Moment,
@@ -257,7 +262,7 @@ fn Shadow.pass_on_report(
 }
 
 // Records a request not to be called that came to the office.
-pub fn Shadow.write_in(edit self, contact: ContactId, now: Moment) {
+pub fn Shadow.write_in(edit self, contact: ContactIndex, now: Moment) {
   claim book.stops_only((old @book).stopped, @book.stopped, @book.records[contact].number)
   claim @book.records == (old @book).records
     and @book.calls == (old @book).calls
@@ -269,7 +274,7 @@ pub fn Shadow.write_in(edit self, contact: ContactId, now: Moment) {
 }
 
 // A logged merge has already happened, so it never waits for a call.
-pub fn Shadow.merge(edit self, kept: ContactId, dropped: ContactId, now: Moment) {
+pub fn Shadow.merge(edit self, kept: ContactIndex, dropped: ContactIndex, now: Moment) {
   claim if succeeds { book.is_merged(old @book, @book, kept, dropped) }
   claim if fails book.MergeRefusal(_) { identical(@book, old @book) }
   claim (fails book.MergeRefusal(_))
@@ -310,6 +315,6 @@ pub fn Shadow.close_evening(edit self, now: Moment) {
     @report(call.volunteer, :unfinished, now)
   }
 
-  on_file = @contacts().filter(contact => is_on_file(@book.records, contact.id))
+  on_file = @contacts().filter(contact => is_on_file(@book.records, contact.index))
   if @queue.contacts() != on_file { fail WrongAnswer.other_records }
 }

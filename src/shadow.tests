@@ -152,7 +152,7 @@ fn outcome_of(result: Result<Minutes>, minutes: Int) -> Outcome {
 // Gives each event to a Shadow and to the model, and keeps a log of them all.
 type Comparison { shadow: Shadow, model: Model, log: List<Entry> = [] }
 
-fn Comparison.expect_event(edit self, contact: ContactId, event: Event, now: Moment) {
+fn Comparison.expect_event(edit self, contact: ContactIndex, event: Event, now: Moment) {
   @model.hear(contact, event, now)
   @log.push(Entry { at: now, contact, event })
 }
@@ -163,7 +163,7 @@ fn Comparison.expect_report(edit self, volunteer: Str, outcome: Outcome, now: Mo
   }
 }
 
-fn Comparison.household_of(self, contact: ContactId) -> Household {
+fn Comparison.household_of(self, contact: ContactIndex) -> Household {
   members = @model.housemates(contact)
   Household { members, entries: @log.filter(entry => members.has(entry.contact)) }
 }
@@ -202,8 +202,8 @@ fn Comparison.report(edit self, volunteer: Str, outcome: Outcome, now: Moment) {
   }
 }
 
-fn Comparison.merge(edit self, kept: ContactId, dropped: ContactId, now: Moment) {
-  if kept == dropped or not [kept, dropped].all(id => @model.on_file().has(id)) {
+fn Comparison.merge(edit self, kept: ContactIndex, dropped: ContactIndex, now: Moment) {
+  if kept == dropped or not [kept, dropped].all(index => @model.on_file().has(index)) {
     expect @shadow.merge(kept, dropped, now) fails book.MergeRefusal(:not_two_records)
   } else if @shadow.lead is not :log and @model.must_merge_wait(kept, dropped) {
     expect @shadow.merge(kept, dropped, now) fails book.MergeRefusal(:both_on_a_call)
@@ -220,7 +220,7 @@ fn Comparison.close_evening(edit self, now: Moment) {
 
 // The referee is asked about every choice, and not just those that a version happens to make.
 fn Comparison.check_referee(self, volunteer: Volunteer, now: Moment) {
-  choices: List<ContactId?> = [none] + @model.on_file().map(id => some(id))
+  choices: List<ContactIndex?> = [none] + @model.on_file().map(index => some(index))
   for choice in choices {
     expect @shadow.judged(choice, volunteer, now).broken()
       == @model.broken_by(choice, volunteer, now)
@@ -236,7 +236,7 @@ fn compare(lead: Chooser, volunteers: [Volunteer], omar_speaks: Spoken, steps: [
   for (step, person_given) in steps {
     now = at(minutes)
     if step is :ask(who) | :ring(who, _) {
-      logged = both.model.on_file().first_where(id => id == person_given)
+      logged = both.model.on_file().first_where(index => index == person_given)
       both.ask(volunteers[who], now, if lead is :log { :logged(logged) } else { :invented })
     }
 

@@ -1,6 +1,6 @@
 // Invents a contact file and the volunteers who work through it.
 import random { Rng }
-import ./campaign { Contact, ContactId, Language, Volunteer }
+import ./campaign { Contact, ContactIndex, Language, Volunteer }
 
 // Area code 555 belongs to nobody. It has ten million numbers, and a household may need two.
 const second_numbers_start = 5_000_000
@@ -19,7 +19,7 @@ const last_names: List<Text> = [
 const volunteer_names: List<Text> = ["Ann", "Cruz", "Ben", "Dao", "Eve", "Felix", "Gil", "Hana"]
 
 // Two records of one person.
-pub data Duplicate { kept: ContactId, dropped: ContactId }
+pub data Duplicate { kept: ContactIndex, dropped: ContactIndex }
 
 pub type Town {
   pub readonly contacts: List<Contact> = [],
@@ -52,23 +52,23 @@ fn Town.add_household(edit self, edit rng: Rng, number: Int) {
     last_name = if rng.chance(0.8) { family_name } else { one_of(edit rng, last_names) }
     language = if rng.chance(0.8) { spoken } else { "English" }
     phone = spell(edit rng, number)
-    @contacts.push(Contact { id: @contacts.size, first_name, last_name, phone, language })
+    @contacts.push(Contact { index: @contacts.size, first_name, last_name, phone, language })
     @spoken.push(spoken)
   }
 }
 
 // The second record may have the person's own mobile, or the number of the house before theirs.
-fn Town.add_duplicate(edit self, edit rng: Rng, original: ContactId, number: Int) {
+fn Town.add_duplicate(edit self, edit rng: Rng, original: ContactIndex, number: Int) {
   other_number = match rng.below(4) {
     0 => number
     1 if number > 0 => number - 1
     else => second_numbers_start + number
   }
 
-  id = @contacts.size
-  @contacts.push(Contact { ..@contacts[original], id, phone: spell(edit rng, other_number) })
+  index = @contacts.size
+  @contacts.push(Contact { ..@contacts[original], index, phone: spell(edit rng, other_number) })
   @spoken.push(@spoken[original])
-  (kept, dropped) = if rng.chance(0.5) { (original, id) } else { (id, original) }
+  (kept, dropped) = if rng.chance(0.5) { (original, index) } else { (index, original) }
   @duplicates.push(Duplicate { kept, dropped })
 }
 

@@ -9,11 +9,11 @@ test "a seed always gives the same town" (seed: Int) {
 
 test "records are numbered in order, and each duplicate is of one person" (seed: Int) {
   town = town_of(seed, 20)
-  for position, contact in town.contacts { expect contact.id == position }
+  for position, contact in town.contacts { expect contact.index == position }
   for duplicate in town.duplicates {
     (kept, dropped) = (town.contacts[duplicate.kept], town.contacts[duplicate.dropped])
-    expect kept.id != dropped.id
-    expect Contact { ..dropped, id: kept.id, phone: kept.phone } == kept
+    expect kept.index != dropped.index
+    expect Contact { ..dropped, index: kept.index, phone: kept.phone } == kept
   }
 }
 

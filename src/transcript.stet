@@ -1,6 +1,6 @@
 // Puts a request for a number into words: the choices, their faults and the households' histories.
 // It also words the lists that end a replay.
-import ./campaign { Callback, Contact, ContactId, Outcome }
+import ./campaign { Callback, Contact, ContactIndex, Outcome }
 import ./history { Entry, Household }
 import ./next_calls { Line }
 import ./referee { Fault }
@@ -138,7 +138,7 @@ fn Legend.terms(self, callback: Callback) -> Text {
   "in {callback.language}, due {@clock(callback.due)}"
 }
 
-fn Legend.name(self, contact: ContactId) -> Text {
+fn Legend.name(self, contact: ContactIndex) -> Text {
   id = match @name_style {
     :positions => "{contact}"
     :ids(ids) => ids[contact]
