@@ -283,8 +283,8 @@ pub fn Shadow.merge(edit self, kept: ContactIndex, dropped: ContactIndex, now: M
       or (old @book).records[dropped].is_merged_away
       or (@lead is not :log and (old @book).are_on_separate_calls(kept, dropped)))
 
-  // Any other merge that has to wait for two calls still has to. This follows from the claims
-  // above, and is a step in the proof of `Player.run_errands`.
+  // Any other merge that has to wait for two calls still has to. This isn't a rule of its own, but
+  // a step in the proof of `Player.run_errands`.
   claim if @lead is not :log {
     every a in 0..@book.records.size {
       every b in 0..@book.records.size {
