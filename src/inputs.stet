@@ -4,25 +4,33 @@ import io
 import ./call_log { Step }
 import ./contact_file { BadContacts, ContactFile }
 import ./evenings { Plan }
+import ./messages
 import ./options { Options }
 import ./roster { BadOption, Roster }
 import ./sheet { BadLine }
 
 pub type Job = invent(Plan) | replay(ContactFile, List<Step>, Roster?)
 
-// Each problem is one message for the user.
-pub data BadInput { problems: List<Text> }
+pub type BadInput = problem(Text) | bad_lines(file_name: Text, List<BadLine>)
+
+// A file may have a million bad lines, so each is put into words only as it's written.
+pub fn BadInput.report(self) {
+  match self {
+    :problem(reason) => messages.error(reason)
+    :bad_lines(file_name, lines) => for bad in lines {
+      messages.error("{file_name}: line {bad.line}: {bad.reason}")
+    }
+  }
+}
 
 pub fn read_job(options: Options) -> Job {
   (some(contacts), some(log)) = (options.contacts, options.log) else return :invent(options.plan())
   read_replay(contacts, log, options) catch e {
-    fail BadInput {
-      problems: match e {
-        io.Error(error) => [error.unquoted()]
-        BadOption(bad) => [bad.reason]
-        BadContacts(bad) => bad.lines.map(line => describe_bad_line(contacts, line))
-        BadLine(line) => [describe_bad_line(log, line)]
-      },
+    match take e {
+      io.Error(error) => fail BadInput.problem(error.unquoted())
+      BadOption(bad) => fail BadInput.problem(bad.reason)
+      BadContacts(bad) => fail BadInput.bad_lines(contacts.text(), bad.lines)
+      BadLine(bad) => fail BadInput.bad_lines(log.text(), [bad])
     }
   }
 }
@@ -33,8 +41,4 @@ fn read_replay(contacts: cli.File, log: cli.File, options: Options) -> Job {
   steps = call_log.read(io.read(log.path()), file.ids)
   if tonight is some(given) { given.check_is_after(steps) }
   :replay(file, steps, tonight)
-}
-
-fn describe_bad_line(file: cli.File, bad: BadLine) -> Text {
-  "{file.text()}: line {bad.line}: {bad.reason}"
 }

@@ -5,7 +5,7 @@
 // with 3 if the old queue or the output fails. Losing Python's process is a panic, which exits
 // with 101. The old queue's faults and the log's are expected, and don't change the exit code.
 import cli
-import ./inputs { BadInput }
+import ./inputs
 import ./messages
 import ./options { Options }
 import ./runner { CutShort, run }
@@ -20,8 +20,8 @@ fn main() -> u8 {
   }
 
   options = cli.read<Options>("who-next", reject_repeats: true) catch e { return cli.report(e) }
-  job = inputs.read_job(options) catch BadInput { problems } {
-    for problem in problems { messages.error(problem) }
+  job = inputs.read_job(options) catch bad_input {
+    bad_input.report()
     return 2
   }
 
